@@ -1,0 +1,2 @@
+# Branching Story Proofreader
+Reads a branching story that's written as Python functions, without running it.

@@ -1,0 +1,1 @@
+# The reader needs only the standard library.

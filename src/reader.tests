@@ -1,0 +1,132 @@
+// These tests call the real Python, in its sandbox.
+import ./story { Arm, Change, Choice, Ending, Flag, Scene }
+
+fn mistakes_in(source: Str) -> List<Text> {
+  _ = Reader.read(source) catch e {
+    return e.mistakes.map(mistake => "{mistake.line else 0}: {mistake.message}")
+  }
+
+  []
+}
+
+test "choices, flag changes and jumps are extracted" {
+  story = Reader.read("""
+    from engine import choice, goto
+    lit = True
+    def cave(): ending("Home")
+    def start():
+      "Prose is skipped."
+      global lit
+      say("So is this.")
+      seen = not lit
+      if lit and (seen or False):
+        choice("Enter", cave, lit=False)
+      elif seen:
+        pass
+      else:
+        goto(pit)
+    """)
+
+  first_test: story.Condition = :all_of([:flag(0), :any_of([:flag(1), :fixed(false)])])
+  arms: List<Arm> = [
+    Arm { condition: first_test, steps: [:offer(0)] },
+    Arm { condition: :flag(1), steps: [] },
+    Arm { condition: :fixed(true), steps: [:jump(2)] },
+  ]
+
+  steps: List<story.Step> = [:assign(1, :negated(:flag(0))), :branch(arms)]
+  expect story.start == 1
+  expect story.scenes == [
+    Scene { name: "cave", line: 3, is_written: true, steps: [:end(0)] },
+    Scene { name: "start", line: 4, is_written: true, steps },
+    Scene { name: "pit", line: 14, is_written: false, steps: [] },
+  ]
+  expect story.flags == [
+    Flag { name: "lit", initial: true, set_on: [10], tested_on: [8, 9] },
+    Flag { name: "seen", initial: none, set_on: [8], tested_on: [9, 11] },
+  ]
+  changes: List<Change> = [Change { flag: 0, value: false }]
+  expect story.choices == [Choice { label: "Enter", scene: 1, line: 10, target: 0, changes }]
+  expect story.endings == [Ending { title: "Home", scene: 0, line: 3 }]
+}
+
+test "a line of a scene that isn't understood is pointed out" {
+  line = each(
+    "while lit: pass",
+    "return",
+    "return start",
+    "start()",
+    "print(1)",
+    "coins = 1",
+    "a = b = True",
+    "lit |= True",
+    "def inner(): pass",
+    "if coins > 1: pass",
+    "if choice('Go', start): pass",
+    "choice('Go', 'start')",
+    "choice('Go', start, lit=other)",
+    "choice('Go', start, lit=True, lit=False)",
+    "choice('Go', start, **changes)",
+    "goto(start, lit=True)",
+    "ending()",
+    "say(f'\{goto(start)}')",
+  )
+
+  expect mistakes_in("def start():\n  {line}") is [mistake] and mistake.starts_with("2: ")
+}
+
+test "a line outside the scenes that isn't understood is pointed out" {
+  line = each(
+    "def start(): pass",
+    "def hall(lit): pass",
+    "async def hall(): pass",
+    "lit = False",
+    "dark = not lit",
+    "import chapter_two",
+    "from chapter_two import *",
+    "from engine import goto as ending",
+    "start()",
+    "def hall(:",
+  )
+
+  expect mistakes_in("lit = True\ndef start(): pass\n{line}") is [mistake]
+    and mistake.starts_with("3: ")
+}
+
+test "every mistake is pointed out in one run" {
+  expect mistakes_in("def hall():\n  if 1:\n    hall()\n  goto(start)") == [
+    "2: a condition can only have flags, True, False, and, or and not",
+    "3: to jump to that scene, write goto(hall)",
+    "0: the story needs a scene named start",
+  ]
+}
+
+test "odd text is read" {
+  story = Reader.read("\u{feff}def start():\r\n  ending('\\ud800 \\d é')\r\n")
+  expect story.endings[0].title == `\ud800 \d é`
+}
+
+test "damaged source is read or refused, and never panics" (position: u16, byte: u8?) {
+  var source = copy "a = True\ndef start():\n  if not a: choice('é', start, a=True)\n".bytes
+  index = Int(position) % source.size
+  if byte is some(changed) { source[index] = changed } else { source.truncate(index) }
+  _ = Reader.read(source) catch e {
+    expect not e.mistakes.is_empty()
+    return
+  }
+}
+
+// A condition inside as many ifs as Python allows.
+fn nested(depth: Int) -> Text {
+  var source = "def start():\n"
+  for level in 1..=98 { source.add("{" ".repeat(level)}if a:\n") }
+  "{source}{" ".repeat(99)}b = {"(a or ".repeat(depth)}a{")".repeat(depth)}"
+}
+
+test "deep nesting is read or refused, and never panics" {
+  expect mistakes_in(nested(40)).is_empty()
+  expect mistakes_in(nested(41)) == ["100: a condition can't be nested more than 40 deep"]
+  expect mistakes_in("def start():\n  b = {"not ".repeat(400)}a").size == 1
+  expect mistakes_in("def start():\n  b = {"not ".repeat(100_000)}a")
+    == ["0: the story is nested too deeply for Python to read"]
+}

@@ -1,0 +1,39 @@
+// A story as it was written. Scenes, flags, choices and endings refer to each other by their
+// positions in the Story's lists.
+
+pub data Story {
+  scenes: List<Scene>,
+  flags: List<Flag>,
+  choices: List<Choice>,
+  endings: List<Ending>,
+  start: Size,
+}
+
+// A scene that's named but has no function isn't written. It has no steps, and its line is the
+// first one that names it.
+pub data Scene { name: Text, line: Size, is_written: Bool, steps: List<Step> }
+
+// `initial` is the value that the top of the story gives the flag, if any. The lines are those
+// inside scenes.
+pub data Flag { name: Text, initial: Bool?, set_on: List<Size>, tested_on: List<Size> }
+
+pub data Choice { label: Text, scene: Size, line: Size, target: Size, changes: List<Change> }
+pub data Change { flag: Size, value: Bool }
+pub data Ending { title: Text, scene: Size, line: Size }
+
+pub type Step =
+  | assign(flag: Size, value: Condition)
+  | branch(arms: List<Arm>)
+  | offer(choice: Size)
+  | jump(scene: Size)
+  | end(ending: Size)
+
+// One part of an if, elif and else. The condition of an else is `:fixed(true)`.
+pub data Arm { condition: Condition, steps: List<Step> }
+
+pub type Condition =
+  | fixed(value: Bool)
+  | flag(flag: Size)
+  | negated(inner: Condition)
+  | all_of(parts: List<Condition>)
+  | any_of(parts: List<Condition>)
