@@ -1,0 +1,60 @@
+// The value of every flag, a bit for each, since a search may keep a million of these.
+
+pub type Flags { words: List<u64> }
+
+pub fn Flags.all_false(count: Size) -> Flags {
+  claim every flag: Size { not result.is_true(flag) }
+  claim every flag in 0..count { result.has_room_for(flag) }
+
+  Flags { words: List.filled(count.ceil_div(64), u64(0)) }
+}
+
+pub fn Flags.get(self, flag: Size) -> Bool {
+  claim result == @is_true(flag)
+
+  has_bit(@words[flag / 64], flag % 64)
+}
+
+pub fn Flags.set(edit self, flag: Size, value: Bool) {
+  claim self == (old self).changed(flag, value)
+  claim (old self).has_room_for(flag)
+
+  @words[flag / 64] = with_bit(@words[flag / 64], flag % 64, value)
+}
+
+type Bit = Int where 0 <= it < 64
+
+fn has_bit(word: u64, bit: Bit) -> Bool { (word >> bit) & 1 == 1 }
+
+fn with_bit(word: u64, bit: Bit, value: Bool) -> u64 {
+  claim every other in 0..64 {
+    has_bit(result, other) == if other == bit { value } else { has_bit(word, other) }
+  } by bits
+
+  if value { word | (u64(1) << bit) } else { word & ~(u64(1) << bit) }
+}
+
+pub spec fn Flags.has_room_for(self, flag: Size) -> Bool { flag / 64 < @words.size }
+
+pub spec fn Flags.is_true(self, flag: Size) -> Bool {
+  @has_room_for(flag) and has_bit(@words[flag / 64], flag % 64)
+}
+
+pub spec fn Flags.changed(self, flag: Size, value: Bool) -> Flags {
+  // A change sets that flag, and leaves every other one alone.
+  claim if @has_room_for(flag) { result.is_true(flag) == value }
+  claim every other: Size { other == flag or result.is_true(other) == @is_true(other) }
+  claim every other: Size { result.has_room_for(other) == @has_room_for(other) }
+
+  if not @has_room_for(flag) { return self }
+  Flags { words: @words.with_item_at(flag / 64, with_bit(@words[flag / 64], flag % 64, value)) }
+}
+
+test "flags on both sides of a word's edge are kept apart" {
+  chosen = each(0, 63, 64, 128)
+  var flags = Flags.all_false(129)
+  flags.set(chosen, true)
+  for flag in 0..129 { expect flags.get(flag) == (flag == chosen) }
+  flags.set(chosen, false)
+  expect flags == Flags.all_false(129)
+}

@@ -1,0 +1,67 @@
+// What a story means. Only claims use this module, and it shares no logic with the code that plays
+// a scene, so that each checks the other.
+import ./flags { Flags }
+import ./play { Departure, Position }
+import ./story { Arm, Change, Condition, Step, Story }
+
+// How things stand partway through a scene.
+pub spec data Reading { flags: Flags, offered: List<Size>, departure: Departure? }
+
+pub spec fn is_met(condition: Condition, flags: Flags) -> Bool {
+  match condition {
+    :fixed(value) => value
+    :flag(flag) => flags.is_true(flag)
+    :negated(inner) => not is_met(inner, flags)
+    :all_of(parts) => every part in parts { is_met(part, flags) }
+    :any_of(parts) => any part in parts { is_met(part, flags) }
+  }
+}
+
+// The steps run in order, until one leaves the scene.
+pub spec fn after_steps(steps: [Step], at: Int, now: Reading) -> Reading {
+  if now.departure is not none or not 0 <= at < steps.size { return now }
+  after_steps(steps, at + 1, after_step(steps[at], now))
+}
+
+// Leaving a scene withdraws the choices that it has listed, since the reader never sees them.
+pub spec fn after_step(step: Step, now: Reading) -> Reading {
+  match step {
+    :assign(flag, value) => Reading {
+      ..now,
+      flags: now.flags.changed(flag, is_met(value, now.flags)),
+    }
+    :branch(arms) => after_arms(arms, 0, now)
+    :offer(choice) => Reading { ..now, offered: now.offered + [choice] }
+    :jump(scene) => Reading { ..now, offered: [], departure: :jump(scene) }
+    :end(ending) => Reading { ..now, offered: [], departure: :end(ending) }
+  }
+}
+
+// Only the first arm whose condition is met runs.
+pub spec fn after_arms(arms: [Arm], at: Int, now: Reading) -> Reading {
+  if not 0 <= at < arms.size { return now }
+  if is_met(arms[at].condition, now.flags) { return after_steps(arms[at].steps, 0, now) }
+  after_arms(arms, at + 1, now)
+}
+
+// How the scene turns out for a reader who arrives at this position.
+pub spec fn outcome(story: Story, position: Position) -> Reading {
+  arrival = Reading { flags: position.flags, offered: [], departure: none }
+  scene = story.scenes.get(position.scene) else return arrival
+  after_steps(scene.steps, 0, arrival)
+}
+
+pub spec fn after_changes(changes: [Change], flags: Flags) -> Flags {
+  last = changes.last() else return flags
+  after_changes(changes[..changes.size - 1], flags).changed(last.flag, last.value)
+}
+
+// Whether a reader can get from one position to the next by this choice, or by a jump if it's none.
+pub spec fn leads(story: Story, from: Position, choice: Size?, to: Position) -> Bool {
+  end = outcome(story, from)
+  taken = choice else return end.departure == :jump(to.scene) and to.flags == end.flags
+  end.offered.has(taken)
+    and taken < story.choices.size
+    and to.scene == story.choices[taken].target
+    and to.flags == after_changes(story.choices[taken].changes, end.flags)
+}
