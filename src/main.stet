@@ -1,15 +1,19 @@
-// proofread STORY
+// proofread [--limit N] STORY
 //
 // Reads a branching story, and reports what's wrong with it.
 import cli
 import io
 import system
 import ./reader { Mistake, Reader }
+import ./search
 
 // Proofreads a branching story, without running it.
-data Options { story: cli.File }
+data Options {
+  story: cli.File,
+  limit: search.Limit = 1_000_000,  // explore at most N combinations of scene and flags
+}
 
-Options is cli.Cli { story as "STORY" }
+Options is cli.Cli { story as "STORY", limit as "--limit N" }
 
 table Exit | code: u8 {
   clean    | 0
@@ -32,6 +36,7 @@ fn main() -> u8 {
   }
 
   story = Reader.read(source) catch e { return report_mistakes(options.story, e.mistakes) }
-  Console.print("Read {story.scenes.size.with_noun("scene", "scenes")}.")
+  explored = search.explore(story, options.limit).positions.size
+  Console.print("Explored {explored.with_noun("combination", "combinations")} of scene and flags.")
   Exit.clean.code
 }

@@ -7,8 +7,9 @@ fn expect_run(source: Str, arguments: Str, expected: CommandResult) {
   })
 }
 
-test "a story is read" with scenarios {
-  expect_run("def start(): pass", "story.py", CommandResult { stdout: "Read 1 scene.\n" })
+test "a story is explored" with scenarios {
+  stdout = "Explored 1 combination of scene and flags.\n"
+  expect_run("def start(): pass", "story.py", CommandResult { stdout })
 }
 
 test "each mistake is reported with its file and line" with scenarios {

@@ -1,7 +1,7 @@
 // What a story means. Only claims use this module, and it shares no logic with the code that plays
 // a scene, so that each checks the other.
 import ./flags { Flags }
-import ./play { Departure, Position }
+import ./play { Departure, Move, Position }
 import ./story { Arm, Change, Condition, Step, Story }
 
 // How things stand partway through a scene.
@@ -64,4 +64,20 @@ pub spec fn leads(story: Story, from: Position, choice: Size?, to: Position) -> 
     and taken < story.choices.size
     and to.scene == story.choices[taken].target
     and to.flags == after_changes(story.choices[taken].changes, end.flags)
+}
+
+// Where a reader is after the first `count` moves of a route.
+pub spec fn position_after(start: Position, route: [Move], count: Int) -> Position {
+  if 0 < count <= route.size { route[count - 1].to } else { start }
+}
+
+pub spec fn destination(start: Position, route: [Move]) -> Position {
+  position_after(start, route, route.size)
+}
+
+// Whether a reader can make each of these moves in turn.
+pub spec fn is_route(story: Story, start: Position, route: [Move]) -> Bool {
+  every at, move in route {
+    leads(story, position_after(start, route, at), move.choice, move.to)
+  }
 }

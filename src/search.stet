@@ -1,0 +1,105 @@
+// Explores combinations of scene and flags, breadth first, so that each route is a shortest one.
+import ./play { Move, Position, moves_from }
+import ./rules { destination, is_route, leads, position_after }
+import ./story { Story }
+
+pub type Limit = Int where it >= 1, "has to be at least 1"
+
+// How a position was first reached: from the position with this number, by this choice or a jump.
+data Arrival { from: Size, choice: Size? }
+
+// Positions are numbered in the order that they were found. The first one's Arrival means nothing.
+pub type Search {
+  pub readonly story: Story,
+  pub readonly start: Position,
+  pub readonly positions: Set<Position>,
+  pub readonly is_finished: Bool,
+  arrivals: List<Arrival>,
+}
+  claim is_tree(@story, @start, @positions, @arrivals)
+  claim if @is_finished {
+    every at in 0..@positions.size { is_explored(@story, @positions, at) }
+  }
+
+// Every position but the start was reached by a real move from an earlier one.
+spec fn is_tree(story: Story, start: Position, found: Set<Position>, arrivals: [Arrival]) -> Bool {
+  found.size > 0
+    and arrivals.size == found.size
+    and found.key_at(0) == start
+    and every at in 1..found.size {
+      arrivals[at].from < at
+        and leads(story, found.key_at(arrivals[at].from), arrivals[at].choice, found.key_at(at))
+    }
+}
+
+// Every move from the position with this number leads to one that was found.
+spec fn is_explored(story: Story, found: Set<Position>, at: Int) -> Bool {
+  0 <= at < found.size and every choice: Size?, to: Position {
+    if leads(story, found.key_at(at), choice, to) { found.has(to) }
+  }
+}
+
+// A story with exactly `limit` positions is finished, since none had to be left out.
+pub fn explore(story: Story, limit: Limit) -> Search {
+  claim result.story == story and result.start == play.opening(story)
+  claim result.positions.size <= limit
+  claim result.is_finished or result.positions.size == limit
+
+  start = play.opening(story)
+  var positions = Set<Position>(), arrivals: List<Arrival> = [Arrival { from: 0, choice: none }]
+  positions.add(start)
+
+  var from: Size = 0
+  while from < positions.size {
+    invariant is_tree(story, start, positions, arrivals) and positions.size <= limit
+    invariant every at in 0..from { is_explored(story, positions, at) }
+
+    moves = moves_from(story, positions.key_at(from))
+    spec here = positions.key_at(from)
+    for done, move in moves {
+      invariant is_tree(story, start, positions, arrivals) and from < positions.size <= limit
+      invariant positions.key_at(from) == here
+      invariant every at in 0..from { is_explored(story, positions, at) }
+      invariant every at in 0..done { positions.has(moves[at].to) }
+
+      if positions.has(move.to) { continue }
+      if positions.size == limit {
+        return Search { story, start, positions, is_finished: false, arrivals }
+      }
+
+      positions.add(move.to)
+      arrivals.push(Arrival { from, choice: move.choice })
+    }
+
+    from += 1
+  }
+
+  Search { story, start, positions, is_finished: true, arrivals }
+}
+
+// Returns the moves that take a reader from the start to the position with this number.
+pub fn Search.route_to(self, number: Size) -> List<Move> {
+  require number < @positions.size
+  claim is_route(@story, @start, result)
+  claim destination(@start, result) == @positions.key_at(number)
+
+  var backward = List<Move>(), at = number
+  while at > 0 {
+    invariant at < @positions.size
+    invariant is_route(@story, @positions.key_at(at), backward.reversed())
+    invariant destination(@positions.key_at(at), backward.reversed()) == @positions.key_at(number)
+
+    backward.push(Move { choice: @arrivals[at].choice, to: @positions.key_at(at) })
+    at = @arrivals[at].from
+  }
+
+  backward.reversed()
+}
+
+// A finished search has found every position that a reader can get to.
+pub proof fn misses_nothing(search: Search, route: [Move]) {
+  require search.is_finished and is_route(search.story, search.start, route)
+  claim search.positions.has(destination(search.start, route))
+
+  if route.size > 0 { misses_nothing(search, route[..route.size - 1]) }
+}
