@@ -3,6 +3,7 @@
 import ./flags { Flags }
 import ./play { Departure, Move, Position }
 import ./story { Arm, Change, Condition, Step, Story }
+import ./survey { Event }
 
 // How things stand partway through a scene.
 pub spec data Reading { flags: Flags, offered: List<Size>, departure: Departure? }
@@ -80,4 +81,25 @@ pub spec fn is_route(story: Story, start: Position, route: [Move]) -> Bool {
   every at, move in route {
     leads(story, position_after(start, route, at), move.choice, move.to)
   }
+}
+
+// Whether this happens to a reader who arrives at this position.
+pub spec fn happens(story: Story, position: Position, event: Event) -> Bool {
+  end = outcome(story, position)
+  match event {
+    :visit(scene) => position.scene == scene
+    :offer(choice) => end.offered.has(choice)
+    :end(ending) => end.departure == :end(ending)
+    :stuck(scene) => position.scene == scene and end.offered.is_empty() and end.departure is none
+  }
+}
+
+// Whether a reader can follow this route, and this happens where it ends.
+pub spec fn is_route_to(story: Story, start: Position, route: [Move], event: Event) -> Bool {
+  is_route(story, start, route) and happens(story, destination(start, route), event)
+}
+
+// Whether this happens on no route, however long.
+pub spec fn is_impossible(story: Story, start: Position, event: Event) -> Bool {
+  every route: List<Move> { not is_route_to(story, start, route, event) }
 }

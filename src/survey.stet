@@ -1,0 +1,87 @@
+// Says whether a thing can happen to a reader, going by the positions that a search found.
+import ./play { Move, Position, turn_at }
+import ./rules { happens, is_impossible, is_route_to }
+import ./search { Search, misses_nothing }
+import ./story { Story }
+
+pub type Event = visit(scene: Size) | offer(choice: Size) | end(ending: Size) | stuck(scene: Size)
+pub type Verdict = seen | impossible | undecided
+
+// `first_seen` has the number of the first position at which each event happens.
+pub type Survey { pub readonly search: Search, first_seen: Map<Event, Size> }
+  claim is_record_of(@first_seen, @search, @search.positions.size)
+
+// Whether this has the events of the search's first `count` positions, and no false ones.
+spec fn is_record_of(first_seen: Map<Event, Size>, search: Search, count: Int) -> Bool {
+  count <= search.positions.size
+    and (every event, at in first_seen {
+      at < search.positions.size and happens(search.story, search.positions.key_at(at), event)
+    })
+    and every at in 0..count {
+      every event: Event {
+        if happens(search.story, search.positions.key_at(at), event) { first_seen.has(event) }
+      }
+    }
+}
+
+pub fn Survey.of(take search: Search) -> Survey {
+  claim identical(result.search, old search)
+
+  var first_seen = Map<Event, Size>()
+  for at in 0..search.positions.size {
+    invariant is_record_of(first_seen, search, at)
+
+    events = events_at(search.story, search.positions.key_at(at))
+    for done, event in events {
+      invariant is_record_of(first_seen, search, at)
+      invariant every earlier in 0..done { first_seen.has(events[earlier]) }
+
+      if not first_seen.has(event) { first_seen[event] = at }
+    }
+  }
+
+  Survey { search, first_seen }
+}
+
+fn events_at(story: Story, position: Position) -> List<Event> {
+  claim every event: Event { result.has(event) == happens(story, position, event) }
+
+  turn = turn_at(story, position)
+  var events: List<Event> = turn.offered.map(choice => Event.offer(choice))
+  events.push(:visit(position.scene))
+  if turn.departure is some(:end(ending)) { events.push(:end(ending)) }
+  if turn.departure is none and turn.offered.is_empty() { events.push(:stuck(position.scene)) }
+  events
+}
+
+// Whether this happens at any position that was explored.
+pub spec fn Survey.was_seen(self, event: Event) -> Bool {
+  any at in 0..@search.positions.size {
+    happens(@search.story, @search.positions.key_at(at), event)
+  }
+}
+
+pub fn Survey.verdict(self, event: Event) -> Verdict {
+  claim (result == :seen) == @was_seen(event)
+  claim (result == :undecided) == (not @was_seen(event) and not @search.is_finished)
+  claim if result == :impossible {
+    @search.is_finished and is_impossible(@search.story, @search.start, event)
+  }
+
+  if @first_seen.has(event) { return :seen }
+  if not @search.is_finished { return :undecided }
+
+  prove every route: List<Move> { not is_route_to(@search.story, @search.start, route, event) } by {
+    if rules.is_route(@search.story, @search.start, route) { misses_nothing(@search, route) }
+  }
+
+  :impossible
+}
+
+// Returns a shortest route on which this happens, if it was seen.
+pub fn Survey.route_to(self, event: Event) -> List<Move>? {
+  claim (result is not none) == @was_seen(event)
+  claim if result is some(route) { is_route_to(@search.story, @search.start, route, event) }
+
+  @search.route_to(try @first_seen.get(event))
+}
