@@ -61,6 +61,10 @@ pub spec fn Survey.was_seen(self, event: Event) -> Bool {
   }
 }
 
+pub spec fn Survey.is_shown_by(self, route: [Move], event: Event) -> Bool {
+  is_route_to(@search.story, @search.start, route, event)
+}
+
 pub fn Survey.verdict(self, event: Event) -> Verdict {
   claim (result == :seen) == @was_seen(event)
   claim (result == :undecided) == (not @was_seen(event) and not @search.is_finished)
@@ -70,18 +74,25 @@ pub fn Survey.verdict(self, event: Event) -> Verdict {
 
   if @first_seen.has(event) { return :seen }
   if not @search.is_finished { return :undecided }
-
-  prove every route: List<Move> { not is_route_to(@search.story, @search.start, route, event) } by {
-    if rules.is_route(@search.story, @search.start, route) { misses_nothing(@search, route) }
-  }
-
+  proof unseen_is_impossible(self, event)
   :impossible
 }
 
 // Returns a shortest route on which this happens, if it was seen.
 pub fn Survey.route_to(self, event: Event) -> List<Move>? {
   claim (result is not none) == @was_seen(event)
-  claim if result is some(route) { is_route_to(@search.story, @search.start, route, event) }
+  claim if result is some(route) { @is_shown_by(route, event) }
 
   @search.route_to(try @first_seen.get(event))
+}
+
+pub proof fn unseen_is_impossible(survey: Survey, event: Event) {
+  claim if survey.search.is_finished and not survey.was_seen(event) {
+    is_impossible(survey.search.story, survey.search.start, event)
+  }
+
+  if not survey.search.is_finished or survey.was_seen(event) { return }
+  prove every route: List<Move> { not survey.is_shown_by(route, event) } by {
+    if survey.is_shown_by(route, event) { misses_nothing(survey.search, route) }
+  }
 }

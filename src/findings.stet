@@ -1,0 +1,168 @@
+// Everything that the proofreader has to say about a story, before it's put into words.
+import ./play { Move, opening }
+import ./rules { is_impossible, is_route_to }
+import ./search { Limit, explore }
+import ./story { Story }
+import ./survey { Event, Survey, Verdict, unseen_is_impossible }
+
+// `number` is an ending's or a scene's.
+pub data Reached { number: Size, route: List<Move> }
+pub data Unseen { scenes: List<Size>, choices: List<Size>, endings: List<Size> }
+
+pub data Findings {
+  explored: Size,
+  is_finished: Bool,
+  endings: List<Reached>,
+  dead_ends: List<Reached>,
+  impossible: Unseen,
+  undecided: Unseen,
+}
+
+pub fn examine(story: Story, limit: Limit) -> Findings {
+  // **Routes can be followed,** and end as they say.
+  claim every found in result.endings {
+    is_route_to(story, opening(story), found.route, :end(found.number))
+  }
+
+  claim every found in result.dead_ends {
+    is_route_to(story, opening(story), found.route, :stuck(found.number))
+  }
+
+  // **No false alarms.** Only a finished search calls anything impossible, and then it is.
+  claim result.is_finished or result.impossible.is_empty()
+  claim every scene in result.impossible.scenes {
+    is_impossible(story, opening(story), :visit(scene))
+  }
+
+  claim every choice in result.impossible.choices {
+    is_impossible(story, opening(story), :offer(choice))
+  }
+
+  claim every ending in result.impossible.endings {
+    is_impossible(story, opening(story), :end(ending))
+  }
+
+  // **The limit is kept,** and nothing is left undecided unless it was reached.
+  claim result.explored <= limit
+  claim if result.is_finished { result.undecided.is_empty() } else { result.explored == limit }
+
+  // **Each scene, choice and ending that wasn't seen is listed,** and no other.
+  claim lists_the_unseen(
+    Survey.of(explore(story, limit)),
+    if result.is_finished { result.impossible } else { result.undecided },
+  )
+
+  // **A finished search misses no ending and no dead end.**
+  claim if result.is_finished {
+    every ending in 0..story.endings.size {
+      is_listed(result.endings, ending) or is_impossible(story, opening(story), :end(ending))
+    }
+  }
+
+  claim if result.is_finished {
+    every number, scene in story.scenes {
+      not scene.is_written
+        or is_listed(result.dead_ends, number)
+        or is_impossible(story, opening(story), :stuck(number))
+    }
+  }
+
+  survey = Survey.of(explore(story, limit))
+  prove every event: Event {
+    survey.was_seen(event)
+      or not survey.search.is_finished
+      or is_impossible(story, opening(story), event)
+  } by {
+    unseen_is_impossible(survey, event)
+  }
+
+  Findings {
+    explored: survey.search.positions.size,
+    is_finished: survey.search.is_finished,
+    endings: endings_found(survey),
+    dead_ends: dead_ends_found(survey),
+    impossible: with_verdict(survey, :impossible),
+    undecided: with_verdict(survey, :undecided),
+  }
+}
+
+spec fn is_listed(list: [Reached], number: Int) -> Bool {
+  any found in list { found.number == number }
+}
+
+spec fn lists_the_unseen(survey: Survey, unseen: Unseen) -> Bool {
+  story = survey.search.story
+  (every number, scene in story.scenes {
+    unseen.scenes.has(number) == (scene.is_written and not survey.was_seen(:visit(number)))
+  })
+    and (every choice in 0..story.choices.size {
+      unseen.choices.has(choice) == not survey.was_seen(:offer(choice))
+    })
+    and every ending in 0..story.endings.size {
+      unseen.endings.has(ending) == not survey.was_seen(:end(ending))
+    }
+}
+
+fn endings_found(survey: Survey) -> List<Reached> {
+  claim every ending in 0..survey.search.story.endings.size {
+    is_listed(result, ending) or not survey.was_seen(:end(ending))
+  }
+
+  claim every each in result { survey.is_shown_by(each.route, :end(each.number)) }
+
+  var found = List<Reached>()
+  for number in 0..survey.search.story.endings.size {
+    if survey.route_to(:end(number)) is some(route) { found.push(Reached { number, route }) }
+  }
+
+  found
+}
+
+// A scene that isn't written stops the reader too, but it's reported as missing.
+fn dead_ends_found(survey: Survey) -> List<Reached> {
+  claim every number, scene in survey.search.story.scenes {
+    is_listed(result, number) or not (scene.is_written and survey.was_seen(:stuck(number)))
+  }
+
+  claim every each in result { survey.is_shown_by(each.route, :stuck(each.number)) }
+
+  var found = List<Reached>()
+  for number, scene in survey.search.story.scenes {
+    if scene.is_written and survey.route_to(:stuck(number)) is some(route) {
+      found.push(Reached { number, route })
+    }
+  }
+
+  found
+}
+
+fn with_verdict(survey: Survey, verdict: Verdict) -> Unseen {
+  claim if verdict == (if survey.search.is_finished { :undecided } else { :impossible }) {
+    result.is_empty()
+  }
+
+  claim if verdict == (if survey.search.is_finished { :impossible } else { :undecided }) {
+    lists_the_unseen(survey, result)
+  }
+
+  story = survey.search.story
+  Unseen {
+    scenes: numbers_where(story.scenes.size, scene => {
+      story.scenes[scene].is_written and survey.verdict(:visit(scene)) == verdict
+    }),
+    choices: numbers_where(story.choices.size, choice => survey.verdict(:offer(choice)) == verdict),
+    endings: numbers_where(story.endings.size, ending => survey.verdict(:end(ending)) == verdict),
+  }
+}
+
+fn numbers_where(count: Size, is_wanted: fn(Size) -> Bool) -> List<Size> {
+  var numbers = List<Size>()
+  for number in 0..count {
+    if is_wanted(number) { numbers.push(number) }
+  }
+
+  numbers
+}
+
+pub fn Unseen.size(self) -> Int { @scenes.size + @choices.size + @endings.size }
+pub fn Unseen.is_empty(self) -> Bool { @size() == 0 }
