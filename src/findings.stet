@@ -166,3 +166,6 @@ fn numbers_where(count: Size, is_wanted: fn(Size) -> Bool) -> List<Size> {
 
 pub fn Unseen.size(self) -> Int { @scenes.size + @choices.size + @endings.size }
 pub fn Unseen.is_empty(self) -> Bool { @size() == 0 }
+
+// What's undecided isn't counted, since it may be fine.
+pub fn Findings.problem_count(self) -> Int { @dead_ends.size + @impossible.size() }

@@ -4,7 +4,9 @@
 import cli
 import io
 import system
+import ./findings { Findings }
 import ./reader { Mistake, Reader }
+import ./report
 import ./search
 
 // Proofreads a branching story, without running it.
@@ -15,9 +17,21 @@ data Options {
 
 Options is cli.Cli { story as "STORY", limit as "--limit N" }
 
-table Exit | code: u8 {
-  clean    | 0
-  trouble  | 2
+table Exit   | code: u8 {
+  clean      | 0
+  problems   | 1
+  trouble    | 2
+  unfinished | 3
+}
+
+fn exit_for(found: Findings) -> Exit {
+  if found.problem_count() > 0 {
+    :problems
+  } else if found.is_finished {
+    :clean
+  } else {
+    :unfinished
+  }
 }
 
 fn report_mistakes(file: cli.File, mistakes: [Mistake]) -> u8 {
@@ -36,7 +50,10 @@ fn main() -> u8 {
   }
 
   story = Reader.read(source) catch e { return report_mistakes(options.story, e.mistakes) }
-  explored = search.explore(story, options.limit).positions.size
-  Console.print("Explored {explored.with_noun("combination", "combinations")} of scene and flags.")
-  Exit.clean.code
+  found = findings.examine(story, options.limit)
+  io.write_stdout(report.render(story, found)) catch e {
+    return io.report(Exit.trouble.code, "proofread: the report is incomplete: {e}")
+  }
+
+  exit_for(found).code
 }

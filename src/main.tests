@@ -7,9 +7,66 @@ fn expect_run(source: Str, arguments: Str, expected: CommandResult) {
   })
 }
 
-test "a story is explored" with scenarios {
-  stdout = "Explored 1 combination of scene and flags.\n"
-  expect_run("def start(): pass", "story.py", CommandResult { stdout })
+const lighthouse: [u8] = embed "../examples/lighthouse.py"
+const lighthouse_report: [u8] = embed "../examples/lighthouse.txt"
+
+test "the example's faults are reported" with scenarios {
+  expected = CommandResult { exit_code: 1, stdout: lighthouse_report.utf8_lossy() }
+  expect_run(lighthouse.utf8_lossy(), "story.py", expected)
+}
+
+const two_scenes = "def start(): choice('Go\\non', home)\ndef home(): ending('Home')"
+
+test "a sound story passes, even at exactly the limit" with scenarios {
+  stdout = """
+    Exploration finished after 2 combinations of scene and flags.
+
+    Endings found:
+      "Home" in home (line 2)
+        start: choose "Go\u{fffd}on" (line 1)
+        home: the end
+
+    No problems found.
+
+    """
+  expect_run(two_scenes, "story.py --limit 2", CommandResult { stdout })
+}
+
+test "at the limit, scenes not yet seen are undecided" with scenarios {
+  stdout = """
+    Exploration stopped at the limit of 1 combination of scene and flags.
+
+    Undecided scenes:
+      home (line 2)
+
+    Undecided endings:
+      "Home" in home (line 2)
+
+    No problems found so far. Raise --limit to explore the rest.
+
+    """
+  expect_run(two_scenes, "story.py --limit 1", CommandResult { exit_code: 3, stdout })
+}
+
+test "the first scene can be a dead end" with scenarios {
+  stdout = """
+    Exploration finished after 1 combination of scene and flags.
+
+    Dead ends:
+      start (line 1)
+        start: no way on, arriving with no flags
+
+    1 problem found.
+
+    """
+  expect_run("def start(): pass", "story.py", CommandResult { exit_code: 1, stdout })
+}
+
+test "a limit below 1 is refused" with scenarios {
+  scenarios.run(main, autostart: false, files: [("story.py", two_scenes)], () => {
+    result = run_command("story.py --limit 0")
+    expect result.exit_code == 2 and result.stderr.contains("has to be at least 1")
+  })
 }
 
 test "each mistake is reported with its file and line" with scenarios {

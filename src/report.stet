@@ -1,0 +1,110 @@
+// Puts the findings into words for the story's writers.
+import printf
+import ./findings { Findings, Reached, Unseen }
+import ./play { Move, Position }
+import ./story { Story }
+
+pub fn render(story: Story, found: Findings) -> Text {
+  endings = found.endings.map(reached => ending_with_route(story, reached))
+  dead_ends = found.dead_ends.map(reached => scene_with_route(story, reached, "no way on"))
+  sections: List<Text> = [
+    "{extent(found)}\n",
+    section("Endings found", endings),
+    section("Dead ends", dead_ends),
+    unseen_sections(
+      story,
+      found.impossible,
+      (
+        "Unreachable scenes",
+        "Choices that can never be offered",
+        "Endings that can never be reached",
+      ),
+    ),
+    unseen_sections(
+      story,
+      found.undecided,
+      ("Undecided scenes", "Undecided choices", "Undecided endings"),
+    ),
+    "\n{summary(found)}\n",
+  ]
+
+  sections.join("")
+}
+
+fn extent(found: Findings) -> Text {
+  explored = "{found.explored.with_noun("combination", "combinations")} of scene and flags"
+  if found.is_finished { return "Exploration finished after {explored}." }
+  "Exploration stopped at the limit of {explored}."
+}
+
+fn summary(found: Findings) -> Text {
+  count = found.problem_count()
+  problems = if count == 0 { "No problems" } else { count.with_noun("problem", "problems") }
+  if found.is_finished { return "{problems} found." }
+  "{problems} found so far. Raise --limit to explore the rest."
+}
+
+// An empty section is left out.
+fn section(heading: Str, entries: [Text]) -> Text {
+  if entries.is_empty() { return "" }
+  "\n{heading}:\n{entries.map(entry => "  {entry}\n").join("")}"
+}
+
+fn unseen_sections(story: Story, unseen: Unseen, headings: (Str, Str, Str)) -> Text {
+  section(headings.0, unseen.scenes.map(number => scene_entry(story, number)))
+    + section(headings.1, unseen.choices.map(number => choice_entry(story, number)))
+    + section(headings.2, unseen.endings.map(number => ending_entry(story, number)))
+}
+
+fn scene_entry(story: Story, number: Size) -> Text {
+  scene = story.scenes[number]
+  "{scene.name} (line {scene.line})"
+}
+
+fn choice_entry(story: Story, number: Size) -> Text {
+  choice = story.choices[number]
+  "{quoted(choice.label)} in {story.scenes[choice.scene].name} (line {choice.line})"
+}
+
+fn ending_entry(story: Story, number: Size) -> Text {
+  ending = story.endings[number]
+  "{quoted(ending.title)} in {story.scenes[ending.scene].name} (line {ending.line})"
+}
+
+fn ending_with_route(story: Story, reached: Reached) -> Text {
+  ending_entry(story, reached.number) + directions(story, reached.route, "the end")
+}
+
+fn scene_with_route(story: Story, reached: Reached, fate: Str) -> Text {
+  arrival = reached.route.last()?.to else play.opening(story)
+  scene_entry(story, reached.number)
+    + directions(story, reached.route, "{fate}, arriving with {true_flags(story, arrival)}")
+}
+
+// Has a line for each scene on the route, which says how the reader leaves it.
+fn directions(story: Story, route: [Move], fate: Str) -> Text {
+  var text = "", scene = story.start
+  for move in route {
+    text.add("\n    {story.scenes[scene].name}: {way_on(story, move)}")
+    scene = move.to.scene
+  }
+
+  "{text}\n    {story.scenes[scene].name}: {fate}"
+}
+
+fn way_on(story: Story, move: Move) -> Text {
+  number = move.choice else return "jumps to {story.scenes[move.to.scene].name}"
+  "choose {quoted(story.choices[number].label)} (line {story.choices[number].line})"
+}
+
+fn true_flags(story: Story, position: Position) -> Text {
+  var names = List<Text>()
+  for number, flag in story.flags {
+    if position.flags.get(number) { names.push(flag.name) }
+  }
+
+  if names.is_empty() { "no flags" } else { names.join(", ") }
+}
+
+// A line break or an escape in a writer's text could pass for part of the report.
+fn quoted(text: Str) -> Text { "\"{printf.replace_control_chars(text)}\"" }
