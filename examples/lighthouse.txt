@@ -26,6 +26,11 @@ Dead ends:
     stairs: choose "Go down" (line 30)
     cellar: no way on, arriving with has_key, has_lantern
 
+Endless loops:
+  marsh (line 53)
+    start: choose "Wade into the marsh" (line 11)
+    marsh: goes round forever from here, arriving with no flags
+
 Unreachable scenes:
   smugglers_cave (line 38)
 
@@ -35,4 +40,4 @@ Choices that can never be offered:
 Endings that can never be reached:
   "A smuggler's life" in smugglers_cave (line 39)
 
-4 problems found.
+5 problems found.

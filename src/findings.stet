@@ -1,7 +1,8 @@
 // Everything that the proofreader has to say about a story, before it's put into words.
+import ./loops
 import ./play { Move, opening }
 import ./rules { is_impossible, is_route_to }
-import ./search { Limit, explore }
+import ./search { Limit, Search, explore }
 import ./story { Story }
 import ./survey { Event, Survey, Verdict, unseen_is_impossible }
 
@@ -14,6 +15,7 @@ pub data Findings {
   is_finished: Bool,
   endings: List<Reached>,
   dead_ends: List<Reached>,
+  endless_loops: List<Reached>,
   impossible: Unseen,
   undecided: Unseen,
 }
@@ -26,6 +28,10 @@ pub fn examine(story: Story, limit: Limit) -> Findings {
 
   claim every found in result.dead_ends {
     is_route_to(story, opening(story), found.route, :stuck(found.number))
+  }
+
+  claim every found in result.endless_loops {
+    is_route_to(story, opening(story), found.route, :visit(found.number))
   }
 
   // **No false alarms.** Only a finished search calls anything impossible, and then it is.
@@ -81,6 +87,7 @@ pub fn examine(story: Story, limit: Limit) -> Findings {
     is_finished: survey.search.is_finished,
     endings: endings_found(survey),
     dead_ends: dead_ends_found(survey),
+    endless_loops: endless_loops_found(survey.search),
     impossible: with_verdict(survey, :impossible),
     undecided: with_verdict(survey, :undecided),
   }
@@ -136,6 +143,16 @@ fn dead_ends_found(survey: Survey) -> List<Reached> {
   found
 }
 
+fn endless_loops_found(search: Search) -> List<Reached> {
+  claim every each in result {
+    is_route_to(search.story, search.start, each.route, :visit(each.number))
+  }
+
+  loops.points_of_no_return(search).map(at => {
+    Reached { number: search.positions.key_at(at).scene, route: search.route_to(at) }
+  })
+}
+
 fn with_verdict(survey: Survey, verdict: Verdict) -> Unseen {
   claim if verdict == (if survey.search.is_finished { :undecided } else { :impossible }) {
     result.is_empty()
@@ -168,4 +185,6 @@ pub fn Unseen.size(self) -> Int { @scenes.size + @choices.size + @endings.size }
 pub fn Unseen.is_empty(self) -> Bool { @size() == 0 }
 
 // What's undecided isn't counted, since it may be fine.
-pub fn Findings.problem_count(self) -> Int { @dead_ends.size + @impossible.size() }
+pub fn Findings.problem_count(self) -> Int {
+  @dead_ends.size + @endless_loops.size + @impossible.size()
+}

@@ -7,10 +7,15 @@ import ./story { Story }
 pub fn render(story: Story, found: Findings) -> Text {
   endings = found.endings.map(reached => ending_with_route(story, reached))
   dead_ends = found.dead_ends.map(reached => scene_with_route(story, reached, "no way on"))
+  loops = found.endless_loops.map(reached => {
+    scene_with_route(story, reached, "goes round forever from here")
+  })
+
   sections: List<Text> = [
     "{extent(found)}\n",
     section("Endings found", endings),
     section("Dead ends", dead_ends),
+    section("Endless loops", loops),
     unseen_sections(
       story,
       found.impossible,
