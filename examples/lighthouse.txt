@@ -40,4 +40,11 @@ Choices that can never be offered:
 Endings that can never be reached:
   "A smuggler's life" in smugglers_cave (line 39)
 
-5 problems found.
+Missing scenes:
+  balcony (line 46) is named but never written
+
+Flags that look misspelled:
+  has_lantern (line 17) is set but never tested, and looks like has_lantren
+  has_lantren (line 34) is tested but never set, and looks like has_lantern
+
+8 problems found.

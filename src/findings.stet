@@ -1,5 +1,6 @@
 // Everything that the proofreader has to say about a story, before it's put into words.
 import ./loops
+import ./names { MissingScene, SuspectFlag }
 import ./play { Move, opening }
 import ./rules { is_impossible, is_route_to }
 import ./search { Limit, Search, explore }
@@ -18,6 +19,8 @@ pub data Findings {
   endless_loops: List<Reached>,
   impossible: Unseen,
   undecided: Unseen,
+  missing_scenes: List<MissingScene>,
+  suspect_flags: List<SuspectFlag>,
 }
 
 pub fn examine(story: Story, limit: Limit) -> Findings {
@@ -90,6 +93,8 @@ pub fn examine(story: Story, limit: Limit) -> Findings {
     endless_loops: endless_loops_found(survey.search),
     impossible: with_verdict(survey, :impossible),
     undecided: with_verdict(survey, :undecided),
+    missing_scenes: names.missing_scenes(story),
+    suspect_flags: names.suspect_flags(story),
   }
 }
 
@@ -186,5 +191,9 @@ pub fn Unseen.is_empty(self) -> Bool { @size() == 0 }
 
 // What's undecided isn't counted, since it may be fine.
 pub fn Findings.problem_count(self) -> Int {
-  @dead_ends.size + @endless_loops.size + @impossible.size()
+  @dead_ends.size
+    + @endless_loops.size
+    + @impossible.size()
+    + @missing_scenes.size
+    + @suspect_flags.size
 }

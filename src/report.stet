@@ -1,6 +1,7 @@
 // Puts the findings into words for the story's writers.
 import printf
 import ./findings { Findings, Reached, Unseen }
+import ./names { MissingScene, SuspectFlag, Suspicion }
 import ./play { Move, Position }
 import ./story { Story }
 
@@ -30,6 +31,8 @@ pub fn render(story: Story, found: Findings) -> Text {
       found.undecided,
       ("Undecided scenes", "Undecided choices", "Undecided endings"),
     ),
+    section("Missing scenes", found.missing_scenes.map(missing => missing_entry(story, missing))),
+    section("Flags that look misspelled", found.suspect_flags.map(flag => flag_entry(story, flag))),
     "\n{summary(found)}\n",
   ]
 
@@ -74,6 +77,31 @@ fn choice_entry(story: Story, number: Size) -> Text {
 fn ending_entry(story: Story, number: Size) -> Text {
   ending = story.endings[number]
   "{quoted(ending.title)} in {story.scenes[ending.scene].name} (line {ending.line})"
+}
+
+fn missing_entry(story: Story, missing: MissingScene) -> Text {
+  entry = "{scene_entry(story, missing.scene)} is named but never written"
+  other = missing.resembles else return entry
+  "{entry}, and looks like {story.scenes[other].name}"
+}
+
+table complaint(suspicion: Suspicion) -> Str {
+  :never_set      => "is tested but never set"
+  :never_tested   => "is set but never tested"
+  :near_duplicate => "is both set and tested"
+}
+
+fn flag_entry(story: Story, suspect: SuspectFlag) -> Text {
+  flag = story.flags[suspect.flag]
+  place = if (flag.set_on + flag.tested_on).min() is some(line) {
+    "line {line}"
+  } else {
+    "starting value"
+  }
+
+  entry = "{flag.name} ({place}) {complaint(suspect.suspicion)}"
+  other = suspect.resembles else return entry
+  "{entry}, and looks like {story.flags[other].name}"
 }
 
 fn ending_with_route(story: Story, reached: Reached) -> Text {

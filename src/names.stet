@@ -1,0 +1,110 @@
+// Finds flags and scenes whose names look misspelled. This needs no exploration.
+import unicode
+import ./story { Flag, Story }
+
+pub type Suspicion = never_set | never_tested | near_duplicate
+
+// `resembles` is the flag or the written scene that may have been meant.
+pub data SuspectFlag { flag: Size, suspicion: Suspicion, resembles: Size? }
+pub data MissingScene { scene: Size, resembles: Size? }
+
+pub fn suspect_flags(story: Story) -> List<SuspectFlag> {
+  spellings = story.flags.map(flag => Spelling.of(flag.name))
+  var suspects = List<SuspectFlag>()
+  for number, flag in story.flags {
+    if misuse_of(flag) is some(suspicion) {
+      resembles = closest(spellings, number, 2, _ => true)
+      suspects.push(SuspectFlag { flag: number, suspicion, resembles })
+    } else if flag.initial is none and original_of(story.flags, spellings, number) is some(other) {
+      suspects.push(SuspectFlag { flag: number, suspicion: :near_duplicate, resembles: other })
+    }
+  }
+
+  suspects
+}
+
+pub fn missing_scenes(story: Story) -> List<MissingScene> {
+  spellings = story.scenes.map(scene => Spelling.of(scene.name))
+  var missing = List<MissingScene>()
+  for number, scene in story.scenes {
+    if scene.is_written { continue }
+    resembles = closest(spellings, number, 2, other => story.scenes[other].is_written)
+    missing.push(MissingScene { scene: number, resembles })
+  }
+
+  missing
+}
+
+// A starting value vouches for a flag's spelling, as long as some scene uses it.
+fn misuse_of(flag: Flag) -> Suspicion? {
+  if flag.initial is not none and mentions(flag) > 0 { return none }
+  if flag.tested_on.is_empty() { return :never_tested }
+  if flag.set_on.is_empty() { :never_set } else { none }
+}
+
+fn mentions(flag: Flag) -> Int { flag.set_on.size + flag.tested_on.size }
+
+// Two writers may each set and test their own spelling of one flag. The one with a starting value,
+// or else the commoner or the earlier, is the original. Numbered flags are meant to look alike.
+fn original_of(flags: [Flag], spellings: [Spelling], number: Size) -> Size? {
+  closest(spellings, number, 1, other => {
+    is_established = flags[other].initial is not none
+      or (mentions(flags[other]), -other) > (mentions(flags[number]), -number)
+    is_established and spellings[other].digits == spellings[number].digits
+  })
+}
+
+// A name without its capitals and underscores.
+type Spelling { chars: List<Char>, digits: List<Char> }
+
+fn Spelling.of(name: Str) -> Spelling {
+  chars = unicode.lower(name).char_list().filter(char => char != '_')
+  Spelling { digits: chars.filter(char => char.is_digit()), chars }
+}
+
+// Short names are alike by chance, so they're allowed fewer typos.
+table plausible_typos(length: Size) -> Size {
+  0..=3 => 0
+  4..=7 => 1
+  else  => 2
+}
+
+// Returns the first of the candidates with the fewest typos between it and this name.
+fn closest(
+  names: [Spelling],
+  number: Size,
+  max_typos: Size,
+  is_candidate: fn(Size) -> Bool,
+) -> Size? {
+  name = names[number].chars
+  for typos in 0..=max_typos {
+    for at, other in names {
+      is_plausible = typos <= plausible_typos(max(name.size, other.chars.size))
+      if at != number
+          and is_plausible
+          and is_within(name, other.chars, typos)
+          and is_candidate(at) {
+        return at
+      }
+    }
+  }
+
+  none
+}
+
+// A typo adds, drops or changes a character, or swaps two that are next to each other.
+fn is_within(a: [Char], b: [Char], typos: Size) -> Bool {
+  if (a.size - b.size).abs() > typos { return false }
+  var same = 0
+  while same < a.size and same < b.size and a[same] == b[same] { same += 1 }
+  if same == a.size or same == b.size { return true }
+  if typos == 0 { return false }
+
+  left = a[same..]
+  right = b[same..]
+  is_swap = left.size > 1 and right.size > 1 and left[0] == right[1] and left[1] == right[0]
+  is_within(left[1..], right[1..], typos - 1)
+    or is_within(left[1..], right, typos - 1)
+    or is_within(left, right[1..], typos - 1)
+    or (is_swap and is_within(left[2..], right[2..], typos - 1))
+}
