@@ -1,0 +1,32 @@
+#!/usr/bin/env python3
+"""Runs the program on a story that reaches the default limit, and on a very long one."""
+import os
+import subprocess
+
+
+def proofread(lines):
+    with open("story.py", "w") as file:
+        file.write("\n".join(lines))
+    run = subprocess.run([os.environ["PROGRAM"], "story.py"], capture_output=True, text=True, timeout=120)
+    return run.returncode, run.stdout
+
+
+# Thirty things to collect in any order make a billion combinations, and the vault needs them all.
+items = [f"item{number}" for number in range(30)]
+code, report = proofread(
+    ["def start():", '  choice("Give up", home)']
+    + [f'  if not {item}: choice("Take it", start, {item}=True)' for item in items]
+    + [f"  if {' and '.join(items)}: goto(vault)", "def vault(): ending('Rich')", "def home(): ending('Poor')"]
+)
+assert code == 3, code
+assert report.startswith("Exploration stopped at the limit of 1,000,000 combinations")
+assert "Undecided scenes:\n  vault (line 34)\n" in report and "Unreachable" not in report
+
+# Each of 20,000 scenes leads to the next, through 2,000 flags.
+lines = ["def start(): goto(page0)", "def page20000(): ending('At last')"]
+for page in range(20_000):
+    flag = f"read_chapter_{page // 10}"
+    lines += [f"def page{page}():", f"  {flag} = True", f'  if {flag}: choice("Turn the page", page{page + 1})']
+code, report = proofread(lines)
+assert code == 0, code
+assert report.count('choose "Turn the page"') == 20_000
