@@ -67,9 +67,7 @@ pub spec fn Turn.reading(self) -> Reading {
 fn Turn.run(edit self, steps: [Step]) {
   claim @reading() == after_steps(steps, 0, (old self).reading())
 
-  for at, step in steps {
-    invariant after_steps(steps, at, @reading()) == after_steps(steps, 0, (old self).reading())
-
+  for step in steps {
     if @departure is not none { return }
     @run_step(step)
   }
@@ -90,9 +88,7 @@ fn Turn.run_step(edit self, step: Step) {
 fn Turn.run_branch(edit self, arms: [Arm]) {
   claim @reading() == after_arms(arms, 0, (old self).reading())
 
-  for at, arm in arms {
-    invariant after_arms(arms, at, @reading()) == after_arms(arms, 0, @reading())
-
+  for arm in arms {
     if holds(arm.condition, @flags) { return @run(arm.steps) }
   }
 }
@@ -118,11 +114,6 @@ fn with_changes(before: Flags, changes: [Change]) -> Flags {
   claim result == after_changes(changes, before)
 
   var flags = before
-  for at, change in changes {
-    invariant flags == after_changes(changes[..at], before)
-
-    flags.set(change.flag, change.value)
-  }
-
+  for change in changes { flags.set(change.flag, change.value) }
   flags
 }

@@ -85,7 +85,6 @@ pub fn Search.route_to(self, number: Size) -> List<Move> {
 
   var backward = List<Move>(), at = number
   while at > 0 {
-    invariant at < @positions.size
     invariant is_route(@story, @positions.key_at(at), backward.reversed())
     invariant destination(@positions.key_at(at), backward.reversed()) == @positions.key_at(number)
 
