@@ -159,6 +159,12 @@ fn endless_loops_found(search: Search) -> List<Reached> {
 }
 
 fn with_verdict(survey: Survey, verdict: Verdict) -> Unseen {
+  claim if verdict != :seen {
+    (every scene in result.scenes { not survey.was_seen(:visit(scene)) })
+      and (every choice in result.choices { not survey.was_seen(:offer(choice)) })
+      and every ending in result.endings { not survey.was_seen(:end(ending)) }
+  }
+
   claim if verdict == (if survey.search.is_finished { :undecided } else { :impossible }) {
     result.is_empty()
   }
