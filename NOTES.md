@@ -12,3 +12,16 @@
 4. If exploration finished, nothing is missed: every ending that a reader can reach has a route, and every scene where a reader can get stuck is reported.
 5. My story is never run.
 6. A line that the proofreader doesn't understand is pointed out to me, and never skipped.
+
+## Other rules
+- A dead end is a scene that a reader can arrive at with no choice, jump or ending. A scene is listed once, with a shortest route, however many combinations of flags get stuck there.
+- An endless loop is named by the scene where the reader becomes trapped. One that can lead to a dead end, a missing scene or an unexplored combination isn't reported.
+- A missing scene is one that's named but has no function. It's reported wherever it's named, even on a line that no reader reaches, and never as a dead end, unreachable or undecided.
+- Each `ending(...)` is an ending of its own, even if two have the same title.
+- The choices and endings of an unreachable scene are listed too, and each counts as a problem. What's undecided doesn't count.
+- A flag looks misspelled if it's tested but never set, or set but never tested. So does one that's within a typo of a better established flag with the same digits: one with a starting value, or else a commoner or an earlier one.
+- A flag with a starting value is never suspected, unless no scene uses it. That's how to keep both `door_a` and `door_b`.
+- Names are compared without capitals and underscores. "Looks like" allows no typo up to 3 characters, one up to 7, and two beyond that.
+- A story is refused if it has no `start`, two scenes with one name, two starting values for one flag, or a choice that sets a flag twice.
+- A condition can be nested 40 deep, since deeper data can't be passed from Python.
+- Control characters in a choice's text or an ending's title are printed as U+FFFD.
