@@ -45,7 +45,7 @@ A scene runs from top to bottom, and then the reader picks one of the choices th
 | `flag = condition` | Change a flag |
 | `if`, `elif`, `else` | Test the flags as they are on that line |
 
-A condition is made of flags, `True`, `False`, `and`, `or` and `not`. `pass`, `global` and an import of `choice`, `goto`, `ending` or `say` are allowed, and do nothing. Anything else is refused, with its line number.
+A condition is made of flags, `True`, `False`, `and`, `or` and `not`. Comments, a string on its own, `pass` and `global` inside a scene, and `from ... import` of `choice`, `goto`, `ending` or `say` outside the scenes are allowed, and do nothing. Anything else is refused, with its line number.
 
 ## What's proved
 These hold for every story, as it was extracted. src/rules.stet says what a story means, and the claims are in src/findings.stet.

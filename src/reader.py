@@ -85,11 +85,14 @@ class StoryReader:
 
     def scene(self, node):
         number = self.current_scene = self.scene_numbers[node.name]
+        extras = sorted({part.lineno for part in heading_extras(node)})
+        self.mistakes += [Mistake(line, "a scene can't have parameters, decorators or annotations") for line in extras]
         if self.scenes[number].is_written:
-            raise Misread(node, f"the scene {node.name} is already written on line {self.scenes[number].line}")
-        if node.decorator_list or any(ast.iter_child_nodes(node.args)):
-            self.mistakes.append(Mistake(node.lineno, "a scene can't have parameters or decorators"))
-        self.scenes[number] = Scene(node.name, node.lineno, True, self.read_each(node.body, self.step))
+            message = f"the scene {node.name} is already written on line {self.scenes[number].line}"
+            self.mistakes.append(Mistake(node.lineno, message))
+            self.read_each(node.body, self.step)
+        else:
+            self.scenes[number] = Scene(node.name, node.lineno, True, self.read_each(node.body, self.step))
 
     def step(self, node):
         """Returns None for a statement that has no effect on where the reader can go."""
@@ -104,7 +107,7 @@ class StoryReader:
                 name in self.scene_numbers
             ):
                 raise Misread(node, f"to jump to that scene, write goto({name})")
-            case ast.Pass() | ast.Global() | ast.Expr(ast.Constant()):
+            case ast.Pass() | ast.Global() | ast.Expr(ast.Constant(str())):
                 return None
         raise Misread(node, "expected choice(...), goto(...), ending(...), say(...), an if or a flag change")
 
@@ -172,6 +175,12 @@ class StoryReader:
         number = self.flag_number(name)
         self.flags[number].set_on.append(node.lineno)
         return number
+
+
+def heading_extras(function):
+    """Lists whatever a function has besides its name and body, so that no newer syntax slips through."""
+    parts = [*ast.iter_child_nodes(function), *ast.iter_child_nodes(function.args)]
+    return [part for part in parts if not isinstance(part, (ast.stmt, ast.arguments))]
 
 
 def split_if(node):

@@ -70,6 +70,15 @@ test "a line of a scene that isn't understood is pointed out" {
     "goto(start, lit=True)",
     "ending()",
     "say(f'\{goto(start)}')",
+    "42",
+    "...",
+    "None",
+    "True",
+    "b'Prose'",
+    "f'Prose'",
+    "lit",
+    "lit: bool = True",
+    "from engine import goto",
   )
 
   expect mistakes_in("def start():\n  {line}") is [mistake] and mistake.starts_with("2: ")
@@ -79,7 +88,14 @@ test "a line outside the scenes that isn't understood is pointed out" {
   line = each(
     "def start(): pass",
     "def hall(lit): pass",
+    "def hall() -> boom(): pass",
+    "def hall() -> None: pass",
+    "def hall[T](): pass",
+    "@boom\ndef hall(): pass",
     "async def hall(): pass",
+    "42",
+    "pass",
+    "global lit",
     "lit = False",
     "dark = not lit",
     "import chapter_two",
@@ -91,6 +107,57 @@ test "a line outside the scenes that isn't understood is pointed out" {
 
   expect mistakes_in("lit = True\ndef start(): pass\n{line}") is [mistake]
     and mistake.starts_with("3: ")
+}
+
+// It has every kind of line that's understood, with a space wherever more could be written.
+const spaced_story = """
+  'Title'
+  from engine import choice , goto
+  lit = True
+  def start ( ) :
+    'Prose'
+    global lit
+    say ( 'Prose' )
+    seen = not lit
+    if lit and ( seen or False ) :
+      choice ( 'Enter' , start , lit = False )
+    elif seen :
+      pass
+    else :
+      goto ( start )
+    ending ( 'Home' )
+  """
+
+test "whatever is added anywhere on a line, that line is pointed out" {
+  expect mistakes_in(spaced_story).is_empty()
+
+  stray = each("boom()", "42", "()")
+  joint = each("", ",", ", x =", ", *", ", **", ";", ":", "->", "=", ":=", ".", "+", "or", "as")
+  lines = spaced_story.lines()
+  var missed = List<Text>()
+  for number, line in lines {
+    for at in 1..=line.size {
+      is_end_of_word = line[at - 1] != ' ' and (at == line.size or line[at] == ' ')
+      if not is_end_of_word { continue }
+
+      var changed = lines.map(each_line => "{each_line}")
+      changed[number] = "{line[..at]} {joint} {stray}{line[at..]}"
+
+      // If a block begins on the line of its `if` or `def`, Python blames the next line's indent.
+      is_block = joint is "" | "+" and at == line.size and line.ends_with(":")
+      place = "{number + if is_block { 2 } else { 1 }}: "
+      if not mistakes_in(changed.join("\n")).any(mistake => mistake.starts_with(place)) {
+        missed.push(changed[number])
+      }
+    }
+  }
+
+  expect missed == []
+}
+
+test "the lines of a scene that's written twice are read too" {
+  expect mistakes_in("def start(): pass\ndef start():\n  goto()")
+    == ["2: the scene start is already written on line 1", "3: expected goto(scene)"]
 }
 
 test "every mistake is pointed out in one run" {
