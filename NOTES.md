@@ -21,7 +21,7 @@
 - The choices and endings of an unreachable scene are listed too, and each counts as a problem. What's undecided doesn't count.
 - A flag looks misspelled if it's tested but never set, or set but never tested. So does one that's within a typo of a better established flag with the same digits: one with a starting value, or else a commoner or an earlier one.
 - A flag with a starting value is never suspected, unless no scene uses it. That's how to keep both `door_a` and `door_b`.
-- Names are compared without capitals and underscores. "Looks like" allows no typo up to 3 characters, one up to 7, and two beyond that.
+- Names are compared without capitals and underscores. "Looks like" allows no typo up to 3 characters, one up to 7, and two beyond that, going by the longer name. It names the closest match, or the earliest of equals.
 - A story is refused if it has no `start`, two scenes with one name, two starting values for one flag, or a choice that sets a flag twice.
 - A condition can be nested 40 deep, since deeper data can't be passed from Python.
 - Control characters in a choice's text or an ending's title are printed as U+FFFD.

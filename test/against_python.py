@@ -2,7 +2,7 @@
 """Writes random stories, has Python really run them, and compares that with the program's reports.
 
 This shares nothing with the program, so it also checks what no proof covers: reading the source,
-finding endless loops, and printing. Every printed route is followed, line by line.
+spelling, and printing. Every line of a report is read, and every printed route is followed.
 """
 import os
 import random
@@ -11,180 +11,203 @@ import subprocess
 import sys
 from collections import Counter, namedtuple
 
-FLAGS = ["key", "lamp", "rope"]
-START = "start"
+import spelling_model
+from drawn_story import START, DrawnStory
 
-# A move is the line that's printed for it, and the position that it leads to.
-Turn = namedtuple("Turn", "moves choices ending")
+IMPOSSIBLE = ["Unreachable scenes", "Choices that can never be offered", "Endings that can never be reached"]
+UNDECIDED = ["Undecided scenes", "Undecided choices", "Undecided endings"]
+MISSING, MISSPELLED = "Missing scenes", "Flags that look misspelled"
+FATES = {"Endings found": "the end", "Dead ends": "no way on", "Endless loops": "goes round forever from here"}
 
-
-def random_condition(rng, depth=2):
-    if depth == 0 or rng.random() < 0.5:
-        return rng.choice(FLAGS * 3 + ["True", "False"])
-    if rng.random() < 0.4:
-        return f"not {random_condition(rng, depth - 1)}"
-    parts = [random_condition(rng, depth - 1) for _ in range(rng.randint(2, 3))]
-    return "(" + rng.choice([" and ", " or "]).join(parts) + ")"
-
-
-def random_block(rng, targets, depth):
-    lines = []
-    for _ in range(rng.randint(1, 4 if depth == 2 else 2)):
-        kind = rng.choices(["choice", "if", "set", "goto", "ending", "say"], [9, 3 * depth, 4, 1, 1, 1])[0]
-        if kind == "choice":
-            changes = "".join(f", {flag}={rng.random() < 0.6}" for flag in rng.sample(FLAGS, rng.randint(0, 2)))
-            lines.append(f'choice("Go", {rng.choice(targets)}{changes})')
-        elif kind == "if":
-            heads = [f"{word} {random_condition(rng)}:" for word in ["if"] + ["elif"] * rng.randint(0, 2)]
-            for head in heads + ["else:"] * rng.randint(0, 1):
-                lines += [head] + random_block(rng, targets, depth - 1)
-        elif kind == "set":
-            lines.append(f"{rng.choice(FLAGS)} = {random_condition(rng)}")
-        else:
-            lines.append(f"goto({rng.choice(targets)})" if kind == "goto" else f'{kind}("Text")')
-    return ["  " + line for line in lines]
-
-
-def random_story(rng):
-    scenes = [START] + [f"room{number}" for number in range(rng.randint(1, 6))]
-    rng.shuffle(scenes)
-    lines = [f"{flag} = {rng.random() < 0.5}" for flag in FLAGS if rng.random() < 0.4]
-    for scene in scenes:
-        lines += [f"def {scene}():", f"  global {', '.join(FLAGS)}"]
-        lines += random_block(rng, scenes * 4 + ["unwritten"], 2)
-    return lines
+# A move is the line that's printed for it, and the position that it leads to. `distance` is the
+# fewest moves from the start.
+Turn = namedtuple("Turn", "moves choices ending distance")
 
 
 class Left(Exception):
     pass
 
 
-def play_everything(lines):
+def quoted(text):
+    return '"' + "".join(char if char.isprintable() else "\ufffd" for char in text) + '"'
+
+
+def play_everything(story):
     """Runs the story. Returns the Turn at each position, nearest to the start first."""
 
     def true_flags(**changes):
-        return frozenset(flag for flag in FLAGS if changes.get(flag, names[flag]))
+        return tuple(flag for flag in story.flags if changes.get(flag, names[flag]))
 
-    def choice(_label, target, **changes):
-        menu.append((sys._getframe(1).f_lineno, target.__name__, changes))
+    def choice(label, target, **changes):
+        menu.append((sys._getframe(1).f_lineno, label, target.__name__, changes))
 
     def goto(target):
-        raise Left(Turn([(f"jumps to {target.__name__}", (target.__name__, true_flags()))], [], None))
+        raise Left(Turn([(f"jumps to {target.__name__}", (target.__name__, true_flags()))], [], None, distance))
 
     def ending(_title):
-        raise Left(Turn([], [], sys._getframe(1).f_lineno))
+        raise Left(Turn([], [], sys._getframe(1).f_lineno, distance))
 
-    def unwritten():
-        pass
-
-    names = dict.fromkeys(FLAGS, False) | dict(choice=choice, goto=goto, ending=ending, say=len, unwritten=unwritten)
-    exec("\n".join(lines), names)
-    turns, waiting = {}, [(START, true_flags())]
-    for position in waiting:
+    names = dict.fromkeys(story.flags, False) | dict(choice=choice, goto=goto, ending=ending, say=len)
+    for scene in story.named:
+        exec(f"def {scene}(): pass", names)
+    exec("\n".join(story.lines), names)
+    turns, waiting = {}, [((START, true_flags()), 0)]
+    for position, distance in waiting:
         if position in turns:
             continue
         scene, flags = position
-        names.update({flag: flag in flags for flag in FLAGS})
+        names.update({flag: flag in flags for flag in story.flags})
         menu = []
         try:
             names[scene]()
-            moves = [(f'choose "Go" (line {line})', (to, true_flags(**changes))) for line, to, changes in menu]
-            turns[position] = Turn(moves, [line for line, _, _ in menu], None)
+            moves = [
+                (f"choose {quoted(label)} (line {line})", (to, true_flags(**changes)))
+                for line, label, to, changes in menu
+            ]
+            turns[position] = Turn(moves, [line for line, *_ in menu], None, distance)
         except Left as left:
             turns[position] = left.args[0]
-        waiting += [to for _, to in turns[position].moves]
+        waiting += [(to, distance + 1) for _, to in turns[position].moves]
     return turns
 
 
-def parse_report(report):
-    """Returns the route's lines for each entry, by the entry's line number, under each heading."""
+def expected_sections(story, turns, limit):
+    """Returns the entries under each heading. Each has the positions where its route may end, nearest first."""
+    explored = dict(list(turns.items())[:limit])
+
+    def scene_entry(scene):
+        return f"{scene} (line {story.scenes[scene]})"
+
+    def text_entry(texts, line):
+        return f"{quoted(texts[line][0])} in {texts[line][1]} (line {line})"
+
+    can_leave = {position for position in turns if position not in explored or not turns[position].moves}
+    while more := {at for at in explored.keys() - can_leave if any(to in can_leave for _, to in turns[at].moves)}:
+        can_leave |= more
+    entered = {next(iter(turns))} | {to for position in can_leave & set(explored) for _, to in turns[position].moves}
+
+    sections = {heading: {} for heading in FATES}
+    for position, turn in explored.items():
+        if turn.ending:
+            sections["Endings found"].setdefault(text_entry(story.endings, turn.ending), []).append(position)
+        elif not turn.moves and position[0] in story.scenes:
+            sections["Dead ends"].setdefault(scene_entry(position[0]), []).append(position)
+        elif position in entered and position not in can_leave:
+            sections["Endless loops"].setdefault(scene_entry(position[0]), []).append(position)
+
+    offered = {line for turn in explored.values() for line in turn.choices}
+    ended = {turn.ending for turn in explored.values()}
+    unseen = [
+        [scene_entry(scene) for scene in story.scenes.keys() - {scene for scene, _ in explored}],
+        [text_entry(story.choices, line) for line in story.choices.keys() - offered],
+        [text_entry(story.endings, line) for line in story.endings.keys() - ended],
+    ]
+    without_routes = dict(zip(IMPOSSIBLE if len(turns) <= limit else UNDECIDED, unseen))
+    without_routes |= {MISSING: spelling_model.missing_scenes(story), MISSPELLED: spelling_model.suspect_flags(story)}
+    sections |= {heading: dict.fromkeys(entries, []) for heading, entries in without_routes.items()}
+    return {heading: entries for heading, entries in sections.items() if entries}
+
+
+def problems_in(sections):
+    """Returns a heading for each entry that counts as a problem."""
+    return [heading for heading in sections if heading not in ["Endings found", *UNDECIDED] for _ in sections[heading]]
+
+
+def parse_sections(blocks):
+    """Returns the route's lines for each entry, under each heading."""
     sections = {}
-    for block in report.split("\n\n")[1:-1]:
+    for block in blocks:
         heading, *rows = block.split("\n")
-        entries = sections[heading.rstrip(":")] = {}
-        if heading.startswith(("Flags", "Missing")):
-            continue
+        assert heading.endswith(":") and heading[:-1] not in sections
+        entries = sections[heading[:-1]] = {}
         for row in rows:
             if row.startswith("    "):
-                route.append(row.strip())
+                route.append(row[4:])
             else:
-                route = entries[int(re.search(r"\(line (\d+)\)", row)[1])] = []
+                assert row.startswith("  ") and row[2:] not in entries
+                route = entries[row[2:]] = []
     return sections
 
 
-def follow(turns, route):
+def follow(turns, route, fate):
     """Returns where a printed route leads. A step that isn't on offer raises KeyError."""
     position = next(iter(turns))
     for step in route[:-1]:
         position = {f"{position[0]}: {text}": to for text, to in turns[position].moves}[step]
-    last_scene, fate = route[-1].split(": ")
-    assert last_scene == position[0]
-    if "arriving with " in fate:
-        assert set(fate.split("arriving with ")[1].split(", ")) - {"no flags"} == position[1]
+    scene, flags = position
+    arrival = "" if fate == "the end" else f", arriving with {', '.join(flags) or 'no flags'}"
+    assert route[-1] == f"{scene}: {fate}{arrival}"
     return position
 
 
-def check(lines, turns, limit):
-    run = subprocess.run([os.environ["PROGRAM"], "story.py", f"--limit={limit}"], capture_output=True, text=True)
-    sections = parse_report(run.stdout)
-    explored = dict(list(turns.items())[:limit])
-    is_finished = len(turns) <= limit
-    assert run.stdout.startswith("Exploration finished" if is_finished else "Exploration stopped")
-    assert int(re.search(r"\d+", run.stdout)[0]) == len(explored)
+def counted(count, noun):
+    return f"{count:,} {noun}{'' if count == 1 else 's'}"
 
-    def lines_with(word):
-        return {number for number, line in enumerate(lines, 1) if word in line}
 
-    def scene_lines(positions):
-        return {number for scene, _ in positions for number in lines_with(f"def {scene}(")}
+def check(story, turns, limit):
+    """Returns what the run tried."""
+    command = [os.environ["PROGRAM"], "story.py", f"--limit={limit}"]
+    run = subprocess.run(command, capture_output=True, encoding="utf-8")
+    assert run.stderr == "", run.stderr
+    extent, *blocks, summary = run.stdout.split("\n\n")
+    sections, expected = parse_sections(blocks), expected_sections(story, turns, limit)
 
-    can_leave = {position for position in turns if position not in explored or not turns[position].moves}
-    for _ in explored:
-        can_leave |= {position for position in explored if any(to in can_leave for _, to in turns[position].moves)}
-    entered = {next(iter(turns))} | {to for position in can_leave & set(explored) for _, to in turns[position].moves}
-    stuck = {position for position, turn in explored.items() if not turn.moves and not turn.ending}
-    endings = {turn.ending for turn in explored.values() if turn.ending}
-    unseen = [
-        lines_with("def ") - scene_lines(explored),
-        lines_with("choice(") - {line for turn in explored.values() for line in turn.choices},
-        lines_with("ending(") - endings,
-    ]
-    impossible = ["Unreachable scenes", "Choices that can never be offered", "Endings that can never be reached"]
-    undecided = ["Undecided scenes", "Undecided choices", "Undecided endings"]
-    expected = dict(zip(impossible if is_finished else undecided, unseen))
-    expected |= {"Endings found": endings, "Dead ends": scene_lines(stuck)}
-    expected["Endless loops"] = scene_lines(entered - can_leave)
-    assert {heading: set(entries) for heading, entries in sections.items() if entries} == {
-        heading: numbers for heading, numbers in expected.items() if numbers
-    }
-    assert ("Missing scenes" in sections) == bool(lines_with("unwritten"))
+    assert sections.keys() == expected.keys(), (list(sections), list(expected))
+    for heading, entries in sections.items():
+        assert entries.keys() == expected[heading].keys(), (heading, entries.keys() ^ expected[heading].keys())
+        for entry, route in entries.items():
+            if heading in FATES:
+                nearest = expected[heading][entry][0]
+                assert follow(turns, route, FATES[heading]) == nearest and len(route) == turns[nearest].distance + 1
+            else:
+                assert route == []
 
-    for line, route in sections.get("Endings found", {}).items():
-        assert follow(turns, route) == next(position for position in turns if turns[position].ending == line)
-    for heading, positions in [("Dead ends", stuck), ("Endless loops", entered - can_leave)]:
-        for line, route in sections.get(heading, {}).items():
-            assert follow(turns, route) in positions and scene_lines([follow(turns, route)]) == {line}
+    problems = problems_in(expected)
+    total = counted(len(problems), "problem") if problems else "No problems"
+    if len(turns) <= limit:
+        assert extent == f"Exploration finished after {counted(len(turns), 'combination')} of scene and flags."
+        assert summary == f"{total} found.\n"
+        assert run.returncode == (1 if problems else 0)
+    else:
+        assert extent == f"Exploration stopped at the limit of {counted(limit, 'combination')} of scene and flags."
+        assert summary == f"{total} found so far. Raise --limit to explore the rest.\n"
+        assert run.returncode == (1 if problems else 3)
 
-    has_problems = set(sections) - {"Endings found", *undecided}
-    assert run.returncode == (1 if has_problems else 0 if is_finished else 3)
-    return list(sections)
+    complaints = re.findall(r"\) (is [a-z ]+(?:, and looks like)?)", run.stdout)
+    return {*sections, *complaints, f"exit code {run.returncode}"}
+
+
+def draw(seed):
+    """Most stories stop soon and have many problems. So some seeds draw until one goes far, or has few."""
+    rng, kind = random.Random(seed), ["any", "goes far", "goes far", "few problems"][seed % 4]
+    while True:
+        story = DrawnStory(rng, is_careful=kind == "few problems")
+        turns = play_everything(story)
+        if kind == "goes far" and len(turns) < 12:
+            continue
+        if kind == "few problems" and len(problems_in(expected_sections(story, turns, len(turns)))) > seed // 4 % 2:
+            continue
+        return story, turns, [len(turns), rng.randint(1, len(turns))]
 
 
 def main(story_count):
-    headings = Counter()
+    tried = Counter()
     for seed in range(story_count):
-        rng = random.Random(seed)
-        lines = random_story(rng)
-        with open("story.py", "w") as file:
-            file.write("\n".join(lines))
-        turns = play_everything(lines)
-        for limit in [len(turns), rng.randint(1, len(turns))]:
+        story, turns, limits = draw(seed)
+        with open("story.py", "w", encoding="utf-8") as file:
+            file.write("\n".join(story.lines))
+        for limit in limits:
             try:
-                headings.update(check(lines, turns, limit))
+                tried.update(check(story, turns, limit))
             except Exception:
-                print(f"seed {seed}, limit {limit}:", *lines, sep="\n")
+                print(f"seed {seed}, limit {limit}:", *story.lines, sep="\n")
                 raise
-    assert len(headings) == 11, f"the stories didn't try every kind of finding: {headings}"
+
+    misuses = ["is set but never tested", "is tested but never set", "is named but never written"]
+    wanted = [*FATES, *IMPOSSIBLE, *UNDECIDED, MISSING, MISSPELLED, *misuses]
+    wanted += [f"{complaint}, and looks like" for complaint in [*misuses, "is both set and tested"]]
+    wanted += [f"exit code {code}" for code in [0, 1, 3]]
+    assert set(tried) == set(wanted), f"the stories didn't try every kind of finding: {set(tried) ^ set(wanted)}"
 
 
-main(int(sys.argv[1]) if len(sys.argv) > 1 else 120)
+main(int(sys.argv[1]) if len(sys.argv) > 1 else 160)

@@ -1,0 +1,107 @@
+"""Draws random stories for against_python.py, and keeps a note of what's on each line."""
+from collections import defaultdict
+
+START = "start"
+
+# The names in each row are alike, some just enough to count and some not quite.
+FLAG_NAMES = [
+    ["key", "Key", "kex", "keys"],
+    ["lamp", "lmap", "lamps", "damps"],
+    ["has_rope", "hasRope", "has_ripe", "has_pipe", "has_ropes"],
+    ["met_keeper", "met_keper", "met_kepre", "net_kepre"],
+    ["door1", "door2", "door_1", "dor1"],
+    ["clé_or", "CLÉ_OR", "cle_or"],
+]
+SCENE_NAMES = ["hall", "Hall_", "halls", "pit", "pat", "lamp_room", "lamp_rom", "damp_rom", "room1", "room2", "forêt"]
+TEXTS = ["Go", "Go", "Wait", "", 'Say "no"', "a\\b", "Été ☃", "{x}: (line 1)", "goto(pit)", "a\n\n  b", "\x1b[2J\u202e"]
+
+
+class DrawnStory:
+    def __init__(self, rng, is_careful):
+        """A careful story is short, and has no slips in its names, so it may have no problems at all."""
+        self.rng, self.lines = rng, []
+        self.scenes, self.named = {}, {}  # The line that writes each scene, and the first that names it.
+        self.choices, self.endings = {}, {}  # The text and the scene, by line.
+        self.flags = {}  # Each one's starting value or None, in the order that they first appear.
+        self.set_on, self.tested_on = defaultdict(list), defaultdict(list)
+
+        if is_careful:
+            self.cast = [rng.choice(row) for row in rng.sample(FLAG_NAMES, 2)]
+            written = self.targets = [START] + rng.sample(SCENE_NAMES, rng.randint(1, 2))
+        else:
+            self.cast = rng.sample(sum(rng.sample(FLAG_NAMES, rng.randint(1, 3)), []), 3)
+            self.cast += [name for name in rng.sample(sum(FLAG_NAMES, []), rng.randint(0, 5)) if name not in self.cast]
+            *written, stray, other_stray = [START] + rng.sample(SCENE_NAMES, rng.randint(2, 8))
+            self.targets = written * 6 + [stray, other_stray]
+
+            # Extras push the flags that matter across the edges of the 64-bit words that hold them.
+            for number in range(rng.choice([0, 0, 0, 61, 125])):
+                self.starting_value(f"extra{number}")
+
+        parts = [(self.scene, name) for name in written]
+        parts += [(self.starting_value, flag) for flag in self.cast if is_careful or rng.random() < 0.3]
+        for write, name in rng.sample(parts, len(parts)):
+            write(name)
+
+    @property
+    def line(self):
+        """The number of the line that's being written."""
+        return len(self.lines) + 1
+
+    def starting_value(self, flag):
+        self.flags[flag] = self.rng.random() < 0.5
+        self.lines.append(f"{flag} = {self.flags[flag]}")
+
+    def scene(self, name):
+        self.scenes[name] = self.line
+        self.lines += [f"def {name}():", f"  global {', '.join(self.cast)}"]
+        self.block(name, 1)
+
+    def block(self, scene, depth):
+        rng, indent = self.rng, "  " * depth
+        for _ in range(rng.randint(1, 4 if depth == 1 else 2)):
+            kind = rng.choices(["choice", "if", "set", "goto", "ending", "idle"], [9, 9 - 3 * depth, 4, 1, 2, 1])[0]
+            if kind == "if":
+                for word in ["if"] + ["elif"] * rng.randint(0, 2) + ["else"] * rng.randint(0, 1):
+                    self.lines.append(indent + ("else:" if word == "else" else f"{word} {self.condition()}:"))
+                    self.block(scene, depth + 1)
+            else:
+                self.lines.append(indent + self.statement(scene, kind))
+
+    def statement(self, scene, kind):
+        rng = self.rng
+        text = rng.choice(TEXTS)
+        if kind == "choice":
+            self.choices[self.line] = text, scene
+            flags = [self.mention(flag, self.set_on) for flag in rng.sample(self.cast, rng.randint(0, 2))]
+            changes = "".join(f", {flag}={rng.random() < 0.6}" for flag in flags)
+            return f"choice({text!r}, {self.target()}{changes})"
+        if kind == "ending":
+            self.endings[self.line] = text, scene
+            return f"ending({text!r})"
+        if kind == "set":
+            return f"{self.mention(rng.choice(self.cast), self.set_on)} = {self.condition()}"
+        if kind == "goto":
+            return f"goto({self.target()})"
+        return rng.choice([f"say({text!r})", repr(text), "pass  # goto(pit)"])
+
+    def condition(self, depth=2):
+        rng = self.rng
+        if depth == 0 or rng.random() < 0.5:
+            if rng.random() < 0.2:
+                return rng.choice(["True", "False"])
+            return self.mention(rng.choice(self.cast), self.tested_on)
+        if rng.random() < 0.4:
+            return f"not {self.condition(depth - 1)}"
+        parts = [self.condition(depth - 1) for _ in range(rng.randint(2, 3))]
+        return "(" + rng.choice([" and ", " or "]).join(parts) + ")"
+
+    def mention(self, flag, lines_by_flag):
+        self.flags.setdefault(flag, None)
+        lines_by_flag[flag].append(self.line)
+        return flag
+
+    def target(self):
+        name = self.rng.choice(self.targets)
+        self.named.setdefault(name, self.line)
+        return name
