@@ -2,8 +2,8 @@
 import ./loops
 import ./names { MissingScene, SuspectFlag }
 import ./play { Move, opening }
-import ./rules { is_impossible, is_route_to }
-import ./search { Limit, Search, explore }
+import ./rules { is_impossible, is_route_to, reaches_at_least }
+import ./search { Limit, Search, counts_exactly, explore }
 import ./story { Story }
 import ./survey { Event, Survey, Verdict, unseen_is_impossible }
 
@@ -55,6 +55,10 @@ pub fn examine(story: Story, limit: Limit) -> Findings {
   claim result.explored <= limit
   claim if result.is_finished { result.undecided.is_empty() } else { result.explored == limit }
 
+  // **The count is true,** and a search that has seen every position never says that it stopped.
+  claim reaches_at_least(story, opening(story), result.explored)
+  claim result.is_finished == not reaches_at_least(story, opening(story), result.explored + 1)
+
   // **Each scene, choice and ending that wasn't seen is listed,** and no other.
   claim lists_the_unseen(
     Survey.of(explore(story, limit)),
@@ -77,6 +81,7 @@ pub fn examine(story: Story, limit: Limit) -> Findings {
   }
 
   survey = Survey.of(explore(story, limit))
+  proof counts_exactly(survey.search)
   prove every event: Event {
     survey.was_seen(event)
       or not survey.search.is_finished

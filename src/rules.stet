@@ -67,6 +67,11 @@ pub spec fn leads(story: Story, from: Position, choice: Size?, to: Position) -> 
     and to.flags == after_changes(story.choices[taken].changes, end.flags)
 }
 
+// These have no limit on their size, as a plain List would, so a claim about every Route covers
+// routes of any length.
+pub spec data Route { moves: List<Move> }
+pub spec data Places { positions: List<Position> }
+
 // Where a reader is after the first `count` moves of a route.
 pub spec fn position_after(start: Position, route: [Move], count: Int) -> Position {
   if 0 < count <= route.size { route[count - 1].to } else { start }
@@ -80,6 +85,27 @@ pub spec fn destination(start: Position, route: [Move]) -> Position {
 pub spec fn is_route(story: Story, start: Position, route: [Move]) -> Bool {
   every at, move in route {
     leads(story, position_after(start, route, at), move.choice, move.to)
+  }
+}
+
+// Whether a reader can follow this route, and it ends at this position.
+pub spec fn connects(story: Story, start: Position, route: [Move], end: Position) -> Bool {
+  is_route(story, start, route) and destination(start, route) == end
+}
+
+pub spec fn is_reachable(story: Story, start: Position, position: Position) -> Bool {
+  any route: Route { connects(story, start, route.moves, position) }
+}
+
+pub spec fn can_all_be_reached(story: Story, start: Position, places: Places) -> Bool {
+  places.positions.all_distinct(position => position)
+    and every position in places.positions { is_reachable(story, start, position) }
+}
+
+// Whether readers can get to this many different positions, or more.
+pub spec fn reaches_at_least(story: Story, start: Position, count: Int) -> Bool {
+  any places: Places {
+    places.positions.size >= count and can_all_be_reached(story, start, places)
   }
 }
 
@@ -101,5 +127,5 @@ pub spec fn is_route_to(story: Story, start: Position, route: [Move], event: Eve
 
 // Whether this happens on no route, however long.
 pub spec fn is_impossible(story: Story, start: Position, event: Event) -> Bool {
-  every route: List<Move> { not is_route_to(story, start, route, event) }
+  every route: Route { not is_route_to(story, start, route.moves, event) }
 }

@@ -1,6 +1,11 @@
 // Explores combinations of scene and flags, breadth first, so that each route is a shortest one.
+part proofs/search
+
 import ./play { Move, Position, moves_from }
-import ./rules { destination, is_route, leads, position_after }
+import ./rules {
+  Places, Route, can_all_be_reached, connects, destination, is_reachable, is_route, leads,
+  reaches_at_least,
+}
 import ./story { Story }
 
 pub type Limit = Int where it >= 1, "has to be at least 1"
@@ -17,9 +22,7 @@ pub type Search {
   arrivals: List<Arrival>,
 }
   claim is_tree(@story, @start, @positions, @arrivals)
-  claim if @is_finished {
-    every at in 0..@positions.size { is_explored(@story, @positions, at) }
-  }
+  claim @is_finished == every at in 0..@positions.size { is_explored(@story, @positions, at) }
 
 // Every position but the start was reached by a real move from an earlier one.
 spec fn is_tree(story: Story, start: Position, found: Set<Position>, arrivals: [Arrival]) -> Bool {
@@ -64,6 +67,7 @@ pub fn explore(story: Story, limit: Limit) -> Search {
 
       if positions.has(move.to) { continue }
       if positions.size == limit {
+        prove not is_explored(story, positions, from)
         return Search { story, start, positions, is_finished: false, arrivals }
       }
 
@@ -93,12 +97,4 @@ pub fn Search.route_to(self, number: Size) -> List<Move> {
   }
 
   backward.reversed()
-}
-
-// A finished search has found every position that a reader can get to.
-pub proof fn misses_nothing(search: Search, route: [Move]) {
-  require search.is_finished and is_route(search.story, search.start, route)
-  claim search.positions.has(destination(search.start, route))
-
-  if route.size > 0 { misses_nothing(search, route[..route.size - 1]) }
 }

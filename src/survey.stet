@@ -1,6 +1,6 @@
 // Says whether a thing can happen to a reader, going by the positions that a search found.
 import ./play { Move, Position, turn_at }
-import ./rules { happens, is_impossible, is_route_to }
+import ./rules { Route, happens, is_impossible, is_route_to }
 import ./search { Search, misses_nothing }
 import ./story { Story }
 
@@ -92,7 +92,7 @@ pub proof fn unseen_is_impossible(survey: Survey, event: Event) {
   }
 
   if not survey.search.is_finished or survey.was_seen(event) { return }
-  prove every route: List<Move> { not survey.is_shown_by(route, event) } by {
-    if survey.is_shown_by(route, event) { misses_nothing(survey.search, route) }
+  prove every route: Route { not survey.is_shown_by(route.moves, event) } by {
+    if survey.is_shown_by(route.moves, event) { misses_nothing(survey.search, route.moves) }
   }
 }

@@ -1,0 +1,94 @@
+// What follows from the claims on a Search.
+part of search
+
+// A finished search has found every position that a reader can get to.
+pub proof fn misses_nothing(search: Search, route: [Move]) {
+  require search.is_finished and is_route(search.story, search.start, route)
+  claim search.positions.has(destination(search.start, route))
+
+  if route.size > 0 { misses_nothing(search, route[..route.size - 1]) }
+}
+
+pub proof fn reachable_is_found(search: Search, position: Position) {
+  require search.is_finished and is_reachable(search.story, search.start, position)
+  claim search.positions.has(position)
+
+  prove every route: Route {
+    if connects(search.story, search.start, route.moves, position) {
+      search.positions.has(position)
+    }
+  } by {
+    misses_nothing(search, route.moves)
+  }
+}
+
+pub proof fn found_is_reachable(search: Search, at: Int) {
+  require 0 <= at < search.positions.size
+  decreases at
+  claim is_reachable(search.story, search.start, search.positions.key_at(at))
+
+  if at == 0 {
+    shows_reachable(search.story, search.start, Route { moves: [] })
+    return
+  }
+
+  arrival = search.arrivals[at]
+  move = Move { choice: arrival.choice, to: search.positions.key_at(at) }
+  found_is_reachable(search, arrival.from)
+  one_move_on(search.story, search.start, search.positions.key_at(arrival.from), move)
+}
+
+// A search counts only positions that a reader can get to, and is finished just if there's no
+// other.
+pub proof fn counts_exactly(search: Search) {
+  claim reaches_at_least(search.story, search.start, search.positions.size)
+  claim search.is_finished
+    == not reaches_at_least(search.story, search.start, search.positions.size + 1)
+
+  story = search.story
+  start = search.start
+  found = search.positions.keys()
+  prove every at in 0..found.size { is_reachable(story, start, found[at]) } by {
+    found_is_reachable(search, at)
+  }
+
+  prove can_all_be_reached(story, start, Places { positions: found })
+  if search.is_finished {
+    prove every others: Places {
+      if can_all_be_reached(story, start, others) { others.positions.size <= found.size }
+    } by {
+      prove every position in others.positions { search.positions.has(position) } by {
+        reachable_is_found(search, position)
+      }
+
+      pigeonhole(others.positions, position => position, found)
+    }
+  } else {
+    prove every at in 0..found.size {
+      every choice: Size?, to: Position {
+        if leads(story, found[at], choice, to) and not search.positions.has(to) {
+          reaches_at_least(story, start, found.size + 1)
+        }
+      }
+    } by {
+      one_move_on(story, start, found[at], Move { choice, to })
+      prove can_all_be_reached(story, start, Places { positions: found + [to] })
+    }
+  }
+}
+
+pub proof fn shows_reachable(story: Story, start: Position, route: Route) {
+  require is_route(story, start, route.moves)
+  claim is_reachable(story, start, destination(start, route.moves))
+}
+
+proof fn one_move_on(story: Story, start: Position, from: Position, move: Move) {
+  require is_reachable(story, start, from) and leads(story, from, move.choice, move.to)
+  claim is_reachable(story, start, move.to)
+
+  prove every route: Route {
+    if connects(story, start, route.moves, from) { is_reachable(story, start, move.to) }
+  } by {
+    shows_reachable(story, start, Route { moves: route.moves + [move] })
+  }
+}
