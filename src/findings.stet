@@ -2,7 +2,7 @@
 import ./loops
 import ./names { MissingScene, SuspectFlag }
 import ./play { Move, opening }
-import ./rules { is_impossible, is_route_to, reaches_at_least }
+import ./rules { is_impossible, is_route_to, is_shortest_route_to, reaches_at_least }
 import ./search { Limit, Search, counts_exactly, explore }
 import ./story { Story }
 import ./survey { Event, Survey, Verdict, unseen_is_impossible }
@@ -24,13 +24,13 @@ pub data Findings {
 }
 
 pub fn examine(story: Story, limit: Limit) -> Findings {
-  // **Routes can be followed,** and end as they say.
+  // **Routes can be followed,** and end as they say. None is longer than it has to be.
   claim every found in result.endings {
-    is_route_to(story, opening(story), found.route, :end(found.number))
+    is_shortest_route_to(story, opening(story), found.route, :end(found.number))
   }
 
   claim every found in result.dead_ends {
-    is_route_to(story, opening(story), found.route, :stuck(found.number))
+    is_shortest_route_to(story, opening(story), found.route, :stuck(found.number))
   }
 
   claim every found in result.endless_loops {
@@ -125,7 +125,7 @@ fn endings_found(survey: Survey) -> List<Reached> {
     is_listed(result, ending) or not survey.was_seen(:end(ending))
   }
 
-  claim every each in result { survey.is_shown_by(each.route, :end(each.number)) }
+  claim every each in result { survey.is_shown_soonest_by(each.route, :end(each.number)) }
 
   var found = List<Reached>()
   for number in 0..survey.search.story.endings.size {
@@ -141,7 +141,7 @@ fn dead_ends_found(survey: Survey) -> List<Reached> {
     is_listed(result, number) or not (scene.is_written and survey.was_seen(:stuck(number)))
   }
 
-  claim every each in result { survey.is_shown_by(each.route, :stuck(each.number)) }
+  claim every each in result { survey.is_shown_soonest_by(each.route, :stuck(each.number)) }
 
   var found = List<Reached>()
   for number, scene in survey.search.story.scenes {

@@ -125,6 +125,18 @@ pub spec fn is_route_to(story: Story, start: Position, route: [Move], event: Eve
   is_route(story, start, route) and happens(story, destination(start, route), event)
 }
 
+// Whether this happens at the end of this route, and on no shorter one.
+pub spec fn is_shortest_route_to(
+  story: Story,
+  start: Position,
+  route: [Move],
+  event: Event,
+) -> Bool {
+  is_route_to(story, start, route, event) and every other: Route {
+    if is_route_to(story, start, other.moves, event) { other.moves.size >= route.size }
+  }
+}
+
 // Whether this happens on no route, however long.
 pub spec fn is_impossible(story: Story, start: Position, event: Event) -> Bool {
   every route: Route { not is_route_to(story, start, route.moves, event) }

@@ -1,6 +1,6 @@
 // Says whether a thing can happen to a reader, going by the positions that a search found.
 import ./play { Move, Position, turn_at }
-import ./rules { Route, happens, is_impossible, is_route_to }
+import ./rules { Route, happens, is_impossible, is_route, is_route_to, is_shortest_route_to }
 import ./search { Search, misses_nothing }
 import ./story { Story }
 
@@ -15,11 +15,15 @@ pub type Survey { pub readonly search: Search, first_seen: Map<Event, Size> }
 spec fn is_record_of(first_seen: Map<Event, Size>, search: Search, count: Int) -> Bool {
   count <= search.positions.size
     and (every event, at in first_seen {
-      at < search.positions.size and happens(search.story, search.positions.key_at(at), event)
+      at < search.positions.size
+        and at <= count
+        and happens(search.story, search.positions.key_at(at), event)
     })
     and every at in 0..count {
       every event: Event {
-        if happens(search.story, search.positions.key_at(at), event) { first_seen.has(event) }
+        if happens(search.story, search.positions.key_at(at), event) {
+          first_seen.get(event) is some(first) and first <= at
+        }
       }
     }
 }
@@ -61,8 +65,8 @@ pub spec fn Survey.was_seen(self, event: Event) -> Bool {
   }
 }
 
-pub spec fn Survey.is_shown_by(self, route: [Move], event: Event) -> Bool {
-  is_route_to(@search.story, @search.start, route, event)
+pub spec fn Survey.is_shown_soonest_by(self, route: [Move], event: Event) -> Bool {
+  is_shortest_route_to(@search.story, @search.start, route, event)
 }
 
 pub fn Survey.verdict(self, event: Event) -> Verdict {
@@ -81,7 +85,7 @@ pub fn Survey.verdict(self, event: Event) -> Verdict {
 // Returns a shortest route on which this happens, if it was seen.
 pub fn Survey.route_to(self, event: Event) -> List<Move>? {
   claim (result is not none) == @was_seen(event)
-  claim if result is some(route) { @is_shown_by(route, event) }
+  claim if result is some(route) { @is_shown_soonest_by(route, event) }
 
   @search.route_to(try @first_seen.get(event))
 }
@@ -92,7 +96,10 @@ pub proof fn unseen_is_impossible(survey: Survey, event: Event) {
   }
 
   if not survey.search.is_finished or survey.was_seen(event) { return }
-  prove every route: Route { not survey.is_shown_by(route.moves, event) } by {
-    if survey.is_shown_by(route.moves, event) { misses_nothing(survey.search, route.moves) }
+  search = survey.search
+  prove every route: Route {
+    not is_route_to(search.story, search.start, route.moves, event)
+  } by {
+    if is_route(search.story, search.start, route.moves) { misses_nothing(search, route.moves) }
   }
 }

@@ -77,6 +77,37 @@ pub proof fn counts_exactly(search: Search) {
   }
 }
 
+proof fn depth_is_least(search: Search, number: Int) {
+  require 0 <= number < search.positions.size
+  claim search.shorter_routes_end_before(depth(search.arrivals, number), number)
+
+  prove every route: Route {
+    if is_route(search.story, search.start, route.moves)
+        and route.moves.size < depth(search.arrivals, number) {
+      is_among_first(search.positions, number, destination(search.start, route.moves))
+    }
+  } by {
+    shorter_route_ends_before(search, number, route.moves)
+  }
+}
+
+// Without its last move, the route ends before this position's parent, and so was explored first.
+proof fn shorter_route_ends_before(search: Search, number: Int, route: [Move]) {
+  require 0 <= number < search.positions.size
+  require is_route(search.story, search.start, route)
+    and route.size < depth(search.arrivals, number)
+  decreases route.size
+  claim is_among_first(search.positions, number, destination(search.start, route))
+
+  if route.size == 0 { return }
+  before = route[..route.size - 1]
+  shorter_route_ends_before(search, search.arrivals[number].from, before)
+  earlier = search.positions.position(destination(search.start, before)) else return
+  prove is_explored(search.story, search.positions, earlier, number)
+  last = route[route.size - 1]
+  prove leads(search.story, search.positions.key_at(earlier), last.choice, last.to)
+}
+
 pub proof fn shows_reachable(story: Story, start: Position, route: Route) {
   require is_route(story, start, route.moves)
   claim is_reachable(story, start, destination(start, route.moves))
