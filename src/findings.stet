@@ -1,8 +1,11 @@
 // Everything that the proofreader has to say about a story, before it's put into words.
-import ./loops
+import ./loops { entrances_are_points_of_no_return, every_trap_is_entered, is_entrance }
 import ./names { MissingScene, SuspectFlag }
-import ./play { Move, opening }
-import ./rules { is_impossible, is_route_to, is_shortest_route_to, reaches_at_least }
+import ./play { Move, Position, opening }
+import ./rules {
+  Route, destination, is_free_of_traps, is_impossible, is_point_of_no_return, is_trapped,
+  is_route_to, is_shortest_route_to, reaches_at_least,
+}
 import ./search { Limit, Search, counts_exactly, explore }
 import ./story { Story }
 import ./survey { Event, Survey, Verdict, unseen_is_impossible }
@@ -51,6 +54,32 @@ pub fn examine(story: Story, limit: Limit) -> Findings {
     is_impossible(story, opening(story), :end(ending))
   }
 
+  // **An endless loop is a real trap,** and a finished search lists just the scenes where one
+  // begins.
+  claim every found in result.endless_loops {
+    is_trapped(story, destination(opening(story), found.route))
+  }
+
+  claim lists_the_entrances(explore(story, limit), result.endless_loops)
+  claim if result.is_finished {
+    every found in result.endless_loops {
+      is_point_of_no_return(story, opening(story), destination(opening(story), found.route))
+    }
+  }
+
+  claim if result.is_finished {
+    every position: Position {
+      if is_point_of_no_return(story, opening(story), position) {
+        is_listed(result.endless_loops, position.scene)
+      }
+    }
+  }
+
+  // The harm: a reader goes round forever, and the writers aren't told.
+  claim if result.is_finished {
+    result.endless_loops.is_empty() == is_free_of_traps(story, opening(story))
+  }
+
   // **The limit is kept,** and nothing is left undecided unless it was reached.
   claim result.explored <= limit
   claim if result.is_finished { result.undecided.is_empty() } else { result.explored == limit }
@@ -82,6 +111,8 @@ pub fn examine(story: Story, limit: Limit) -> Findings {
 
   survey = Survey.of(explore(story, limit))
   proof counts_exactly(survey.search)
+  proof entrances_are_points_of_no_return(survey.search)
+  proof every_trap_is_entered(story, opening(story))
   prove every event: Event {
     survey.was_seen(event)
       or not survey.search.is_finished
@@ -120,6 +151,30 @@ spec fn lists_the_unseen(survey: Survey, unseen: Unseen) -> Bool {
     }
 }
 
+// Whether this has each scene with an entrance, once, with a shortest route to any in that scene.
+spec fn lists_the_entrances(search: Search, list: [Reached]) -> Bool {
+  list.all_distinct(found => found.number)
+    and (every found in list { is_nearest_entrance(search, found) })
+    and every at in 0..search.positions.size {
+      if is_entrance(search, search.positions.key_at(at)) {
+        is_listed(list, search.positions.key_at(at).scene)
+      }
+    }
+}
+
+spec fn is_nearest_entrance(search: Search, found: Reached) -> Bool {
+  is_route_to_entrance(search, found.route, found.number) and every other: Route {
+    if is_route_to_entrance(search, other.moves, found.number) {
+      other.moves.size >= found.route.size
+    }
+  }
+}
+
+spec fn is_route_to_entrance(search: Search, route: [Move], scene: Size) -> Bool {
+  is_route_to(search.story, search.start, route, :visit(scene))
+    and is_entrance(search, destination(search.start, route))
+}
+
 fn endings_found(survey: Survey) -> List<Reached> {
   claim every ending in 0..survey.search.story.endings.size {
     is_listed(result, ending) or not survey.was_seen(:end(ending))
@@ -154,9 +209,7 @@ fn dead_ends_found(survey: Survey) -> List<Reached> {
 }
 
 fn endless_loops_found(search: Search) -> List<Reached> {
-  claim every each in result {
-    is_route_to(search.story, search.start, each.route, :visit(each.number))
-  }
+  claim lists_the_entrances(search, result)
 
   loops.points_of_no_return(search).map(at => {
     Reached { number: search.positions.key_at(at).scene, route: search.route_to(at) }

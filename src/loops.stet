@@ -1,50 +1,225 @@
 // Finds where a reader is left going round forever, with moves to make but no ending ahead.
-import ./play { moves_from }
-import ./search { Search }
+part proofs/loops
+
+import ./play { Move, Position, moves_from }
+import ./rules {
+  Route, connects, destination, has_move, is_free_of_traps, is_point_of_no_return, is_reachable,
+  is_route, is_trapped, leads, stops,
+}
+import ./story { Story }
+import ./search {
+  Search, found_is_reachable, misses_nothing, one_move_on, reachable_is_found, shows_reachable,
+}
+
+// Whether a reader here is known to be trapped: all that lies ahead was explored, and none of it
+// stops the story.
+pub spec fn is_shut_in(search: Search, position: Position) -> Bool {
+  every route: Route {
+    if is_route(search.story, position, route.moves) {
+      search.positions.has(destination(position, route.moves))
+        and not stops(search.story, destination(position, route.moves))
+    }
+  }
+}
+
+// Whether a reader is shut in here, and either begins here or can come from a place where they
+// weren't.
+pub spec fn is_entrance(search: Search, position: Position) -> Bool {
+  is_shut_in(search, position)
+    and (position == search.start or any from in 0..search.positions.size {
+      not is_shut_in(search, search.positions.key_at(from))
+        and has_move(search.story, search.positions.key_at(from), position)
+    })
+}
 
 // Returns the numbers of the positions at which a reader becomes trapped, one for each scene that
 // has any, in the order of the scenes.
 pub fn points_of_no_return(search: Search) -> List<Size> {
+  claim every at in result {
+    at < search.positions.size and is_entrance(search, search.positions.key_at(at))
+  }
+
+  claim result.all_distinct(at => search.positions.key_at(at).scene)
+
+  // Each scene with an entrance is listed, by the first that was found.
+  claim every other in 0..search.positions.size {
+    if is_entrance(search, search.positions.key_at(other)) {
+      any at in result {
+        at <= other and search.positions.key_at(at).scene == search.positions.key_at(other).scene
+      }
+    }
+  }
+
   graph = Graph.of(search)
   can_leave = graph.leads_to_an_exit()
   var first: List<Size?> = search.story.scenes.map(_ => none)
   for at, sources in graph.sources {
-    is_entrance = not can_leave[at] and (at == 0 or sources.any(source => can_leave[source]))
+    invariant every scene, found in first {
+      if found is some(number) {
+        number < at
+          and search.positions.key_at(number).scene == scene
+          and is_entrance(search, search.positions.key_at(number))
+      }
+    }
+
+    invariant every other in 0..at {
+      if is_entrance(search, search.positions.key_at(other)) {
+        first.get(search.positions.key_at(other).scene) is some(some(number)) and number <= other
+      }
+    }
+
+    is_way_in = not can_leave[at] and (at == 0 or sources.any(source => can_leave[source]))
+    prove is_way_in == is_entrance(search, search.positions.key_at(at))
     scene = search.positions.key_at(at).scene
-    if is_entrance and first[scene] is none { first[scene] = at }
+    if is_way_in and first[scene] is none { first[scene] = at }
   }
 
   first.filter_map(at => at)
 }
 
 // `sources[at]` has the positions with a move to that one.
-//
+type Graph { search: read Search, sources: List<List<Size>>, exits: List<Size> }
+  claim are_sources(@search, @sources, @search.positions.size)
+  claim are_exits(@search, @exits, @search.positions.size)
+
+// Whether this has exactly the moves from the first `count` positions.
+spec fn are_sources(search: Search, sources: [List<Size>], count: Int) -> Bool {
+  sources.size == search.positions.size
+    and count <= sources.size
+    and (every to, row in sources {
+      every from in row { from < sources.size and is_edge(search, from, to) }
+    })
+    and every from in 0..count {
+      every to, row in sources {
+        if is_edge(search, from, to) { row.has(from) }
+      }
+    }
+}
+
+spec fn is_edge(search: Search, from: Int, to: Int) -> Bool {
+  0 <= from < search.positions.size
+    and 0 <= to < search.positions.size
+    and has_move(search.story, search.positions.key_at(from), search.positions.key_at(to))
+}
+
+spec fn are_exits(search: Search, exits: [Size], count: Int) -> Bool {
+  (every at in exits { is_exit(search, at) }) and every at in 0..count {
+    if is_exit(search, at) { exits.has(at) }
+  }
+}
+
 // An exit is a position where the story stops, or one with a move that the limit left unexplored,
 // since that may lead anywhere. A dead end counts as a stop, because it has a report of its own.
-type Graph { sources: List<List<Size>>, exits: List<Size> }
+spec fn is_exit(search: Search, at: Int) -> Bool {
+  0 <= at < search.positions.size
+    and (stops(search.story, search.positions.key_at(at)) or any to: Position {
+      has_move(search.story, search.positions.key_at(at), to) and not search.positions.has(to)
+    })
+}
 
 fn Graph.of(search: Search) -> Graph {
-  var graph = Graph { sources: List.filled_by(search.positions.size, _ => []), exits: [] }
+  claim identical(result.search, search)
+
+  var sources: List<List<Size>> = List.filled_by(search.positions.size, _ => [])
+  var exits = List<Size>()
   for from in 0..search.positions.size {
-    moves = moves_from(search.story, search.positions.key_at(from))
-    targets = moves.filter_map(move => search.positions.position(move.to))
-    if moves.is_empty() or targets.size < moves.size { graph.exits.push(from) }
-    for to in targets { graph.sources[to].push(from) }
+    invariant are_sources(search, sources, from) and are_exits(search, exits, from)
+
+    (targets, is_way_out) = ways_on(search, from)
+    if is_way_out { exits.push(from) }
+    for done, to in targets {
+      invariant are_sources(search, sources, from)
+      invariant every earlier in 0..done { sources[targets[earlier]].has(from) }
+
+      sources[to].push(from)
+    }
   }
 
-  graph
+  Graph { search, sources, exits }
+}
+
+// Returns the numbers of the positions that this one has a move to, and whether it's an exit.
+fn ways_on(search: Search, from: Size) -> (List<Int>, Bool) {
+  require from < search.positions.size
+  claim every to in result.0 { is_edge(search, from, to) }
+  claim every to in 0..search.positions.size {
+    if is_edge(search, from, to) { result.0.has(to) }
+  }
+
+  claim result.1 == is_exit(search, from)
+
+  moves = moves_from(search.story, search.positions.key_at(from))
+  targets = moves.filter_map(move => search.positions.position(move.to))
+  is_way_out = moves.is_empty() or targets.size < moves.size
+  (targets, is_way_out)
 }
 
 fn Graph.leads_to_an_exit(self) -> List<Bool> {
+  claim result.size == @search.positions.size
+  claim every at, can_leave in result {
+    can_leave == not is_shut_in(@search, @search.positions.key_at(at))
+  }
+
   var can_leave = List.filled(@sources.size, false), waiting = copy @exits
-  for at in @exits { can_leave[at] = true }
+  for done, at in @exits {
+    invariant can_leave.size == @sources.size
+    invariant every other, is_marked in can_leave {
+      if is_marked { @exits.has(other) }
+    }
+
+    invariant every earlier in 0..done { can_leave[@exits[earlier]] }
+
+    can_leave[at] = true
+  }
+
+  prove every at in @exits { not is_shut_in(@search, @search.positions.key_at(at)) } by {
+    exit_is_open(@search, at)
+  }
+
   while waiting.pop() is some(at) {
-    for source in @sources[at] {
+    invariant are_marked_rightly(@search, can_leave, waiting)
+    invariant every other, is_marked in can_leave {
+      if is_marked and not waiting.has(other) {
+        every source in @sources[other] { can_leave[source] }
+      }
+    }
+
+    for done, source in @sources[at] {
+      invariant are_marked_rightly(@search, can_leave, waiting) and can_leave[at]
+      invariant every other, is_marked in can_leave {
+        if is_marked and other != at and not waiting.has(other) {
+          every each in @sources[other] { can_leave[each] }
+        }
+      }
+
+      invariant every earlier in 0..done { can_leave[@sources[at][earlier]] }
+
       if can_leave[source] { continue }
+      proof stays_shut_in(@search, @search.positions.key_at(source), @search.positions.key_at(at))
       can_leave[source] = true
       waiting.push(source)
     }
   }
 
+  prove every at, is_marked in can_leave {
+    is_marked or is_shut_in(@search, @search.positions.key_at(at))
+  } by {
+    if not is_marked { unmarked_is_shut_in(@search, can_leave, at) }
+  }
+
   can_leave
+}
+
+// Whether every exit is marked, only positions with a way out are, and those waiting are among
+// them.
+spec fn are_marked_rightly(search: Search, marks: [Bool], waiting: [Size]) -> Bool {
+  marks.size == search.positions.size
+    and (every at in waiting { at < marks.size and marks[at] })
+    and every at, is_marked in marks {
+      if is_marked {
+        not is_shut_in(search, search.positions.key_at(at))
+      } else {
+        not is_exit(search, at)
+      }
+    }
 }

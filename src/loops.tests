@@ -34,3 +34,28 @@ test "only the scene where the reader becomes trapped is named" {
 test "a loop isn't a trap until all of it has been explored" {
   expect traps(locked_in, each(1..=5)).is_empty()
 }
+
+test "a trap with two ways in is named by both, and a scene with two traps only once" {
+  source = """
+    def start():
+      choice("Fall", pit)
+      choice("Fall with the lamp", pit, lamp=True)
+      choice("Crawl", tunnel)
+      choice("Leave", out)
+    def pit(): goto(tunnel)
+    def tunnel(): goto(pit)
+    def out(): ending("Out")
+    """
+  expect traps(source) == ["pit", "tunnel"]
+}
+
+test "a trap is reported at the limit, if all of it was explored" {
+  source = """
+    def start():
+      choice("Fall", pit)
+      choice("Leave", out)
+    def pit(): goto(pit)
+    def out(): ending("Out")
+    """
+  expect traps(source, 2) == ["pit"]
+}

@@ -1,7 +1,7 @@
 // Works out what one scene does for one reader.
 import ./flags { Flags }
 import ./rules {
-  Reading, after_arms, after_changes, after_step, after_steps, is_met, leads, outcome,
+  Reading, after_arms, after_changes, after_step, after_steps, is_met, leads, outcome, stops,
 }
 import ./story { Arm, Change, Condition, Step, Story }
 
@@ -38,6 +38,7 @@ pub fn turn_at(story: Story, position: Position) -> Turn {
 }
 
 pub fn moves_from(story: Story, position: Position) -> List<Move> {
+  claim result.is_empty() == stops(story, position)
   claim every move in result { leads(story, position, move.choice, move.to) }
   claim every choice: Size?, to: Position {
     if leads(story, position, choice, to) {

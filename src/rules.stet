@@ -8,6 +8,9 @@ import ./survey { Event }
 // How things stand partway through a scene.
 pub spec data Reading { flags: Flags, offered: List<Size>, departure: Departure? }
 
+// A reader who leaves by a jump or an ending isn't offered a choice too.
+pub spec fn Reading.is_consistent(self) -> Bool { @departure is none or @offered.is_empty() }
+
 pub spec fn is_met(condition: Condition, flags: Flags) -> Bool {
   match condition {
     :fixed(value) => value
@@ -20,12 +23,16 @@ pub spec fn is_met(condition: Condition, flags: Flags) -> Bool {
 
 // The steps run in order, until one leaves the scene.
 pub spec fn after_steps(steps: [Step], at: Int, now: Reading) -> Reading {
+  claim if now.is_consistent() { result.is_consistent() }
+
   if now.departure is not none or not 0 <= at < steps.size { return now }
   after_steps(steps, at + 1, after_step(steps[at], now))
 }
 
 // Leaving a scene withdraws the choices that it has listed, since the reader never sees them.
 pub spec fn after_step(step: Step, now: Reading) -> Reading {
+  claim if now.departure is none { result.is_consistent() }
+
   match step {
     :assign(flag, value) => Reading {
       ..now,
@@ -40,6 +47,8 @@ pub spec fn after_step(step: Step, now: Reading) -> Reading {
 
 // Only the first arm whose condition is met runs.
 pub spec fn after_arms(arms: [Arm], at: Int, now: Reading) -> Reading {
+  claim if now.is_consistent() { result.is_consistent() }
+
   if not 0 <= at < arms.size { return now }
   if is_met(arms[at].condition, now.flags) { return after_steps(arms[at].steps, 0, now) }
   after_arms(arms, at + 1, now)
@@ -140,4 +149,42 @@ pub spec fn is_shortest_route_to(
 // Whether this happens on no route, however long.
 pub spec fn is_impossible(story: Story, start: Position, event: Event) -> Bool {
   every route: Route { not is_route_to(story, start, route.moves, event) }
+}
+
+// Whether the story stops here, at an ending, a dead end or a missing scene.
+pub spec fn stops(story: Story, position: Position) -> Bool {
+  outcome(story, position).departure is some(:end(_))
+    or happens(story, position, :stuck(position.scene))
+}
+
+// Whether the story never stops for a reader at this position, whatever they choose.
+pub spec fn is_trapped(story: Story, position: Position) -> Bool {
+  every route: Route {
+    if is_route(story, position, route.moves) {
+      not stops(story, destination(position, route.moves))
+    }
+  }
+}
+
+pub spec fn has_move(story: Story, from: Position, to: Position) -> Bool {
+  any choice: Size? { leads(story, from, choice, to) }
+}
+
+// Whether some reader is trapped here, and wasn't a move earlier.
+pub spec fn is_point_of_no_return(story: Story, start: Position, position: Position) -> Bool {
+  is_trapped(story, position)
+    and (position == start or any from: Position {
+      is_reachable(story, start, from)
+        and not is_trapped(story, from)
+        and has_move(story, from, position)
+    })
+}
+
+// Whether no reader is ever trapped.
+pub spec fn is_free_of_traps(story: Story, start: Position) -> Bool {
+  every route: Route {
+    if is_route(story, start, route.moves) {
+      not is_trapped(story, destination(start, route.moves))
+    }
+  }
 }

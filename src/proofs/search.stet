@@ -113,7 +113,7 @@ pub proof fn shows_reachable(story: Story, start: Position, route: Route) {
   claim is_reachable(story, start, destination(start, route.moves))
 }
 
-proof fn one_move_on(story: Story, start: Position, from: Position, move: Move) {
+pub proof fn one_move_on(story: Story, start: Position, from: Position, move: Move) {
   require is_reachable(story, start, from) and leads(story, from, move.choice, move.to)
   claim is_reachable(story, start, move.to)
 

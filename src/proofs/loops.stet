@@ -1,0 +1,186 @@
+// Why marking back from the exits finds exactly the positions where a reader is shut in, and what
+// that says about the story.
+part of loops
+
+// This takes a step of is_shut_in, for a route that the prover wouldn't think of.
+proof fn follow(search: Search, position: Position, route: Route) {
+  require is_shut_in(search, position) and is_route(search.story, position, route.moves)
+  claim search.positions.has(destination(position, route.moves))
+  claim not stops(search.story, destination(position, route.moves))
+}
+
+proof fn stays_shut_in(search: Search, from: Position, to: Position) {
+  require has_move(search.story, from, to)
+  claim if is_shut_in(search, from) { is_shut_in(search, to) }
+
+  if not is_shut_in(search, from) { return }
+  prove every choice: Size? {
+    if leads(search.story, from, choice, to) { is_shut_in(search, to) }
+  } by {
+    prove every route: Route {
+      if is_route(search.story, to, route.moves) {
+        search.positions.has(destination(to, route.moves))
+          and not stops(search.story, destination(to, route.moves))
+      }
+    } by {
+      follow(search, from, Route { moves: [Move { choice, to }] + route.moves })
+    }
+  }
+}
+
+proof fn exit_is_open(search: Search, at: Int) {
+  require is_exit(search, at)
+  claim not is_shut_in(search, search.positions.key_at(at))
+
+  here = search.positions.key_at(at)
+  if not is_shut_in(search, here) { return }
+  follow(search, here, Route { moves: [] })
+  prove every to: Position {
+    if has_move(search.story, here, to) { search.positions.has(to) }
+  } by {
+    stays_shut_in(search, here, to)
+    follow(search, to, Route { moves: [] })
+  }
+}
+
+// Whether no position that's left unmarked is an exit, or has a move to a marked one.
+spec fn is_closed(search: Search, marks: [Bool]) -> Bool {
+  marks.size == search.positions.size and every from, is_marked in marks {
+    if not is_marked {
+      not is_exit(search, from) and every to in 0..marks.size {
+        if is_edge(search, from, to) { not marks[to] }
+      }
+    }
+  }
+}
+
+proof fn unmarked_is_shut_in(search: Search, marks: [Bool], at: Int) {
+  require is_closed(search, marks) and 0 <= at < marks.size and not marks[at]
+  claim is_shut_in(search, search.positions.key_at(at))
+
+  here = search.positions.key_at(at)
+  prove every route: Route {
+    if is_route(search.story, here, route.moves) {
+      search.positions.has(destination(here, route.moves))
+        and not stops(search.story, destination(here, route.moves))
+    }
+  } by {
+    stays_unmarked(search, marks, at, route.moves)
+  }
+}
+
+proof fn stays_unmarked(search: Search, marks: [Bool], at: Int, route: [Move]) {
+  require is_closed(search, marks) and 0 <= at < marks.size and not marks[at]
+  require is_route(search.story, search.positions.key_at(at), route)
+  decreases route.size
+  claim search.positions.position(destination(search.positions.key_at(at), route)) is some(end)
+    and not marks[end]
+
+  last = route.last() else return
+  before = route[..route.size - 1]
+  stays_unmarked(search, marks, at, before)
+  from = search.positions.position(destination(search.positions.key_at(at), before)) else return
+  prove leads(search.story, search.positions.key_at(from), last.choice, last.to)
+  prove has_move(search.story, search.positions.key_at(from), last.to)
+  prove search.positions.position(last.to) is some(to) and is_edge(search, from, to)
+}
+
+pub proof fn entrances_are_points_of_no_return(search: Search) {
+  claim every position: Position {
+    if is_entrance(search, position) {
+      search.positions.has(position) and is_trapped(search.story, position)
+    }
+  }
+
+  claim if search.is_finished {
+    every position: Position {
+      is_entrance(search, position) == is_point_of_no_return(search.story, search.start, position)
+    }
+  }
+
+  prove every position: Position {
+    if is_shut_in(search, position) {
+      search.positions.has(position) and is_trapped(search.story, position)
+    }
+  } by {
+    follow(search, position, Route { moves: [] })
+  }
+
+  if not search.is_finished { return }
+  prove every at in 0..search.positions.size {
+    is_reachable(search.story, search.start, search.positions.key_at(at))
+  } by {
+    found_is_reachable(search, at)
+  }
+
+  prove every position: Position {
+    if is_reachable(search.story, search.start, position) {
+      search.positions.has(position)
+        and is_shut_in(search, position) == is_trapped(search.story, position)
+    }
+  } by {
+    reachable_is_found(search, position)
+    prove every route: Route {
+      if is_route(search.story, position, route.moves) {
+        search.positions.has(destination(position, route.moves))
+      }
+    } by {
+      stays_reachable(search, position, route.moves)
+      reachable_is_found(search, destination(position, route.moves))
+    }
+  }
+
+  prove every from: Position, choice: Size?, to: Position {
+    if is_reachable(search.story, search.start, from) and leads(search.story, from, choice, to) {
+      is_reachable(search.story, search.start, to)
+    }
+  } by {
+    one_move_on(search.story, search.start, from, Move { choice, to })
+  }
+}
+
+proof fn stays_reachable(search: Search, position: Position, route: [Move]) {
+  require is_reachable(search.story, search.start, position)
+    and is_route(search.story, position, route)
+  decreases route.size
+  claim is_reachable(search.story, search.start, destination(position, route))
+
+  last = route.last() else return
+  stays_reachable(search, position, route[..route.size - 1])
+  one_move_on(search.story, search.start, destination(position, route[..route.size - 1]), last)
+}
+
+// A reader who ends up trapped passed a point of no return on the way.
+pub proof fn every_trap_is_entered(story: Story, start: Position) {
+  claim is_free_of_traps(story, start)
+    or any position: Position { is_point_of_no_return(story, start, position) }
+
+  prove every route: Route {
+    if is_route(story, start, route.moves) and is_trapped(story, destination(start, route.moves)) {
+      any position: Position { is_point_of_no_return(story, start, position) }
+    }
+  } by {
+    passes_a_point_of_no_return(story, start, route.moves)
+  }
+}
+
+proof fn passes_a_point_of_no_return(story: Story, start: Position, route: [Move]) {
+  require is_route(story, start, route) and is_trapped(story, destination(start, route))
+  decreases route.size
+  claim any position: Position { is_point_of_no_return(story, start, position) }
+
+  if route.size == 0 {
+    prove is_point_of_no_return(story, start, start)
+    return
+  }
+
+  before = route[..route.size - 1]
+  last = route[route.size - 1]
+  if is_trapped(story, destination(start, before)) {
+    passes_a_point_of_no_return(story, start, before)
+  } else {
+    shows_reachable(story, start, Route { moves: before })
+    prove leads(story, destination(start, before), last.choice, last.to)
+    prove is_point_of_no_return(story, start, last.to)
+  }
+}
