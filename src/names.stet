@@ -9,9 +9,20 @@ pub data SuspectFlag { flag: Size, suspicion: Suspicion, resembles: Size? }
 pub data MissingScene { scene: Size, resembles: Size? }
 
 pub fn suspect_flags(story: Story) -> List<SuspectFlag> {
+  claim result.all_distinct(suspect => suspect.flag)
+  claim every suspect in result { is_fair(story.flags, suspect) }
+  claim every number, flag in story.flags {
+    if is_half_used(flag) {
+      any suspect in result { suspect.flag == number }
+    }
+  }
+
   spellings = story.flags.map(flag => Spelling.of(flag.name))
   var suspects = List<SuspectFlag>()
   for number, flag in story.flags {
+    invariant suspects.all_distinct(suspect => suspect.flag)
+    invariant every suspect in suspects { suspect.flag < number and is_fair(story.flags, suspect) }
+
     if misuse_of(flag) is some(suspicion) {
       resembles = closest(spellings, number, 2, _ => true)
       suspects.push(SuspectFlag { flag: number, suspicion, resembles })
@@ -23,7 +34,38 @@ pub fn suspect_flags(story: Story) -> List<SuspectFlag> {
   suspects
 }
 
+// Whether a flag isn't both set and tested, and has no starting value that some scene uses.
+spec fn is_half_used(flag: Flag) -> Bool {
+  if flag.initial is none {
+    flag.set_on.is_empty() or flag.tested_on.is_empty()
+  } else {
+    is_unused(flag)
+  }
+}
+
+spec fn is_unused(flag: Flag) -> Bool { flag.set_on.is_empty() and flag.tested_on.is_empty() }
+
+// Whether what's said of this flag is true, leaving aside how alike the names are.
+spec fn is_fair(flags: [Flag], suspect: SuspectFlag) -> Bool {
+  flag = flags.get(suspect.flag) else return false
+  (flag.initial is none or is_unused(flag))
+    and (if suspect.resembles is some(other) { other < flags.size and other != suspect.flag })
+    and match suspect.suspicion {
+      :never_set => flag.set_on.is_empty() and not flag.tested_on.is_empty()
+      :never_tested => flag.tested_on.is_empty()
+      :near_duplicate => not is_half_used(flag) and suspect.resembles is not none
+    }
+}
+
 pub fn missing_scenes(story: Story) -> List<MissingScene> {
+  claim result.map(missing => Int(missing.scene))
+    == range_list(0, story.scenes.size).filter(number => not story.scenes[number].is_written)
+  claim every missing in result {
+    if missing.resembles is some(other) {
+      other < story.scenes.size and story.scenes[other].is_written
+    }
+  }
+
   spellings = story.scenes.map(scene => Spelling.of(scene.name))
   var missing = List<MissingScene>()
   for number, scene in story.scenes {
@@ -76,6 +118,10 @@ fn closest(
   max_typos: Size,
   is_candidate: fn(Size) -> Bool,
 ) -> Size? {
+  claim if result is some(other) {
+    other < names.size and other != number and is_candidate(other)
+  }
+
   name = names[number].chars
   for typos in 0..=max_typos {
     for at, other in names {
