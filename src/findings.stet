@@ -4,7 +4,7 @@ import ./names { MissingScene, SuspectFlag }
 import ./play { Move, Position, opening }
 import ./rules {
   Route, destination, is_free_of_traps, is_impossible, is_point_of_no_return, is_trapped,
-  is_route_to, is_shortest_route_to, reaches_at_least,
+  is_written, is_route_to, is_shortest_route_to, reaches_at_least,
 }
 import ./search { Limit, Search, counts_exactly, explore }
 import ./story { Story }
@@ -109,6 +109,14 @@ pub fn examine(story: Story, limit: Limit) -> Findings {
     }
   }
 
+  // **Nothing is listed twice,** and a missing scene is only ever reported as missing.
+  claim result.endings.all_distinct(found => found.number)
+  claim result.dead_ends.all_distinct(found => found.number)
+  claim every found in result.dead_ends { is_written(story, found.number) }
+  claim result.impossible.is_part_of(story) and result.undecided.is_part_of(story)
+  claim result.missing_scenes == names.missing_scenes(story)
+  claim result.suspect_flags == names.suspect_flags(story)
+
   survey = Survey.of(explore(story, limit))
   proof counts_exactly(survey.search)
   proof entrances_are_points_of_no_return(survey.search)
@@ -136,6 +144,18 @@ pub fn examine(story: Story, limit: Limit) -> Findings {
 
 spec fn is_listed(list: [Reached], number: Int) -> Bool {
   any found in list { found.number == number }
+}
+
+// Whether these are written scenes, choices and endings of this story, with none repeated.
+pub spec fn Unseen.is_part_of(self, story: Story) -> Bool {
+  are_distinct_below(@scenes, story.scenes.size)
+    and are_distinct_below(@choices, story.choices.size)
+    and are_distinct_below(@endings, story.endings.size)
+    and every scene in @scenes { is_written(story, scene) }
+}
+
+spec fn are_distinct_below(numbers: [Size], count: Int) -> Bool {
+  numbers.all_distinct(number => number) and every number in numbers { number < count }
 }
 
 spec fn lists_the_unseen(survey: Survey, unseen: Unseen) -> Bool {
@@ -181,6 +201,7 @@ fn endings_found(survey: Survey) -> List<Reached> {
   }
 
   claim every each in result { survey.is_shown_soonest_by(each.route, :end(each.number)) }
+  claim result.all_distinct(each => each.number)
 
   var found = List<Reached>()
   for number in 0..survey.search.story.endings.size {
@@ -197,6 +218,8 @@ fn dead_ends_found(survey: Survey) -> List<Reached> {
   }
 
   claim every each in result { survey.is_shown_soonest_by(each.route, :stuck(each.number)) }
+  claim every each in result { is_written(survey.search.story, each.number) }
+  claim result.all_distinct(each => each.number)
 
   var found = List<Reached>()
   for number, scene in survey.search.story.scenes {
@@ -217,6 +240,7 @@ fn endless_loops_found(search: Search) -> List<Reached> {
 }
 
 fn with_verdict(survey: Survey, verdict: Verdict) -> Unseen {
+  claim result.is_part_of(survey.search.story)
   claim if verdict != :seen {
     (every scene in result.scenes { not survey.was_seen(:visit(scene)) })
       and (every choice in result.choices { not survey.was_seen(:offer(choice)) })

@@ -54,6 +54,10 @@ pub spec fn after_arms(arms: [Arm], at: Int, now: Reading) -> Reading {
   after_arms(arms, at + 1, now)
 }
 
+pub spec fn is_written(story: Story, scene: Int) -> Bool {
+  0 <= scene < story.scenes.size and story.scenes[scene].is_written
+}
+
 // How the scene turns out for a reader who arrives at this position.
 pub spec fn outcome(story: Story, position: Position) -> Reading {
   arrival = Reading { flags: position.flags, offered: [], departure: none }
