@@ -8,7 +8,7 @@ import ./rules {
 }
 import ./search { Limit, Search, counts_exactly, explore }
 import ./story { Story }
-import ./survey { Event, Survey, Verdict, unseen_is_impossible }
+import ./survey { Event, Survey, Verdict, seen_is_possible, unseen_is_impossible }
 
 // `number` is an ending's or a scene's.
 pub data Reached { number: Size, route: List<Move> }
@@ -94,7 +94,11 @@ pub fn examine(story: Story, limit: Limit) -> Findings {
     if result.is_finished { result.impossible } else { result.undecided },
   )
 
-  // **A finished search misses no ending and no dead end.**
+  // **A finished search misses nothing that's impossible,** no ending and no dead end.
+  claim if result.is_finished {
+    lists_the_impossible(story, opening(story), result.impossible)
+  }
+
   claim if result.is_finished {
     every ending in 0..story.endings.size {
       is_listed(result.endings, ending) or is_impossible(story, opening(story), :end(ending))
@@ -102,8 +106,8 @@ pub fn examine(story: Story, limit: Limit) -> Findings {
   }
 
   claim if result.is_finished {
-    every number, scene in story.scenes {
-      not scene.is_written
+    every number: Size {
+      (number < story.scenes.size and not is_written(story, number))
         or is_listed(result.dead_ends, number)
         or is_impossible(story, opening(story), :stuck(number))
     }
@@ -113,6 +117,7 @@ pub fn examine(story: Story, limit: Limit) -> Findings {
   claim result.endings.all_distinct(found => found.number)
   claim result.dead_ends.all_distinct(found => found.number)
   claim every found in result.dead_ends { is_written(story, found.number) }
+  claim every found in result.endless_loops { found.number < story.scenes.size }
   claim result.impossible.is_part_of(story) and result.undecided.is_part_of(story)
   claim result.missing_scenes == names.missing_scenes(story)
   claim result.suspect_flags == names.suspect_flags(story)
@@ -122,10 +127,11 @@ pub fn examine(story: Story, limit: Limit) -> Findings {
   proof entrances_are_points_of_no_return(survey.search)
   proof every_trap_is_entered(story, opening(story))
   prove every event: Event {
-    survey.was_seen(event)
-      or not survey.search.is_finished
-      or is_impossible(story, opening(story), event)
+    if survey.search.is_finished {
+      survey.was_seen(event) != is_impossible(story, opening(story), event)
+    }
   } by {
+    seen_is_possible(survey, event)
     unseen_is_impossible(survey, event)
   }
 
@@ -156,6 +162,18 @@ pub spec fn Unseen.is_part_of(self, story: Story) -> Bool {
 
 spec fn are_distinct_below(numbers: [Size], count: Int) -> Bool {
   numbers.all_distinct(number => number) and every number in numbers { number < count }
+}
+
+pub spec fn lists_the_impossible(story: Story, start: Position, unseen: Unseen) -> Bool {
+  (every number, scene in story.scenes {
+    unseen.scenes.has(number) == (scene.is_written and is_impossible(story, start, :visit(number)))
+  })
+    and (every choice in 0..story.choices.size {
+      unseen.choices.has(choice) == is_impossible(story, start, :offer(choice))
+    })
+    and every ending in 0..story.endings.size {
+      unseen.endings.has(ending) == is_impossible(story, start, :end(ending))
+    }
 }
 
 spec fn lists_the_unseen(survey: Survey, unseen: Unseen) -> Bool {
@@ -233,6 +251,7 @@ fn dead_ends_found(survey: Survey) -> List<Reached> {
 
 fn endless_loops_found(search: Search) -> List<Reached> {
   claim lists_the_entrances(search, result)
+  claim every each in result { each.number < search.story.scenes.size }
 
   loops.points_of_no_return(search).map(at => {
     Reached { number: search.positions.key_at(at).scene, route: search.route_to(at) }

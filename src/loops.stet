@@ -39,6 +39,7 @@ pub fn points_of_no_return(search: Search) -> List<Size> {
     at < search.positions.size and is_entrance(search, search.positions.key_at(at))
   }
 
+  claim every at in result { search.positions.key_at(at).scene < search.story.scenes.size }
   claim result.all_distinct(at => search.positions.key_at(at).scene)
 
   // Each scene with an entrance is listed, by the first that was found.

@@ -8,6 +8,7 @@ import ./findings { Findings }
 import ./reader { Mistake, Reader }
 import ./report
 import ./search
+import ./soundness
 
 // Proofreads a branching story, without running it.
 data Options {

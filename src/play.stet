@@ -31,6 +31,7 @@ pub fn opening(story: Story) -> Position {
 
 pub fn turn_at(story: Story, position: Position) -> Turn {
   claim result.reading() == outcome(story, position)
+  claim position.scene < story.scenes.size
 
   var turn = Turn { flags: position.flags, offered: [], departure: none }
   turn.run(story.scenes[position.scene].steps)

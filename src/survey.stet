@@ -1,7 +1,9 @@
 // Says whether a thing can happen to a reader, going by the positions that a search found.
 import ./play { Move, Position, turn_at }
-import ./rules { Route, happens, is_impossible, is_route, is_route_to, is_shortest_route_to }
-import ./search { Search, misses_nothing }
+import ./rules {
+  Route, happens, is_impossible, is_reachable, is_route, is_route_to, is_shortest_route_to,
+}
+import ./search { Search, found_is_reachable, misses_nothing }
 import ./story { Story }
 
 pub type Event = visit(scene: Size) | offer(choice: Size) | end(ending: Size) | stuck(scene: Size)
@@ -10,6 +12,9 @@ pub type Verdict = seen | impossible | undecided
 // `first_seen` has the number of the first position at which each event happens.
 pub type Survey { pub readonly search: Search, first_seen: Map<Event, Size> }
   claim is_record_of(@first_seen, @search, @search.positions.size)
+  claim every at in 0..@search.positions.size {
+    @search.positions.key_at(at).scene < @search.story.scenes.size
+  }
 
 // Whether this has the events of the search's first `count` positions, and no false ones.
 spec fn is_record_of(first_seen: Map<Event, Size>, search: Search, count: Int) -> Bool {
@@ -49,6 +54,7 @@ pub fn Survey.of(take search: Search) -> Survey {
 
 fn events_at(story: Story, position: Position) -> List<Event> {
   claim every event: Event { result.has(event) == happens(story, position, event) }
+  claim position.scene < story.scenes.size
 
   turn = turn_at(story, position)
   var events: List<Event> = turn.offered.map(choice => Event.offer(choice))
@@ -101,5 +107,18 @@ pub proof fn unseen_is_impossible(survey: Survey, event: Event) {
     not is_route_to(search.story, search.start, route.moves, event)
   } by {
     if is_route(search.story, search.start, route.moves) { misses_nothing(search, route.moves) }
+  }
+}
+
+pub proof fn seen_is_possible(survey: Survey, event: Event) {
+  claim if survey.was_seen(event) {
+    not is_impossible(survey.search.story, survey.search.start, event)
+  }
+
+  search = survey.search
+  prove every at in 0..search.positions.size {
+    is_reachable(search.story, search.start, search.positions.key_at(at))
+  } by {
+    found_is_reachable(search, at)
   }
 }
