@@ -27,6 +27,8 @@ pub data Findings {
 }
 
 pub fn examine(story: Story, limit: Limit) -> Findings {
+  claim opening(story) returns _
+
   // **Routes can be followed,** and end as they say. None is longer than it has to be.
   claim every found in result.endings {
     is_shortest_route_to(story, opening(story), found.route, :end(found.number))

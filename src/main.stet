@@ -5,10 +5,16 @@ import cli
 import io
 import system
 import ./findings { Findings }
+import ./names
+import ./play { opening }
 import ./reader { Mistake, Reader }
 import ./report
+import ./rules { reaches_at_least }
 import ./search
-import ./soundness
+import ./soundness {
+  a_sound_story_can_always_end, can_always_end, is_sound, no_problem_is_missed, problems_are_real,
+}
+import ./story { Story }
 
 // Proofreads a branching story, without running it.
 data Options {
@@ -23,6 +29,34 @@ table Exit   | code: u8 {
   problems   | 1
   trouble    | 2
   unfinished | 3
+}
+
+data Reply { report: Text, exit: Exit }
+
+fn proofread(story: Story, limit: search.Limit) -> Reply {
+  claim result.report == report.render(story, findings.examine(story, limit))
+  claim result.exit.code is 0 | 1 | 3
+
+  // **0 means just that exploration finished and nothing is wrong.**
+  spec is_faultless = is_sound(story, opening(story)) and names.suspect_flags(story).is_empty()
+  spec is_too_large = reaches_at_least(story, opening(story), limit + 1)
+  claim (result.exit.code == 0) == (is_faultless and not is_too_large)
+
+  // The harm: a story passes, and some reader can't finish it.
+  claim if result.exit.code == 0 { can_always_end(story, opening(story)) }
+
+  // **1 means that something is really wrong,** and 3 that the limit came before any problem did.
+  claim if result.exit.code == 1 { not is_faultless }
+  claim (result.exit.code == 3)
+    == (is_too_large and findings.examine(story, limit).problem_count() == 0)
+
+  found = findings.examine(story, limit)
+  prove findings.examine(story, limit) returns _
+  prove opening(story) returns _
+  proof problems_are_real(story, limit)
+  proof no_problem_is_missed(story, limit)
+  proof a_sound_story_can_always_end(story, opening(story))
+  Reply { report: report.render(story, found), exit: exit_for(found) }
 }
 
 fn exit_for(found: Findings) -> Exit {
@@ -45,16 +79,35 @@ fn report_mistakes(file: cli.File, mistakes: [Mistake]) -> u8 {
 }
 
 fn main() -> u8 {
+  // **The story that's proofread is the one that was named,** up to the limit that was given.
+  claim before io.read(path, _) {
+    any cli.read<Options>(_, _, _, _, _) returned options { path == options.story.path() }
+  }
+
+  claim before Reader.read(source) { last io.read returned bytes and bytes == source }
+  claim before proofread(story, limit) {
+    (last Reader.read returned extracted and extracted == story)
+      and any cli.read<Options>(_, _, _, _, _) returned options { limit == options.limit }
+  }
+
+  // **The whole report is printed, and the exit code is the one that goes with it.** Otherwise, if
+  // the command line could be read, the code is 2.
+  claim cli.read<Options> failed _
+    or (result == 2 and (io.read failed _ or Reader.read failed _ or io.write_stdout failed _))
+    or any proofread(_, _) returned reply {
+      io.printed() == reply.report.bytes and result == reply.exit.code
+    }
+
   options = cli.read<Options>("proofread") catch e { return cli.report(e) }
   source = io.read(options.story.path()) catch e {
     return io.report(Exit.trouble.code, "proofread: {e}")
   }
 
   story = Reader.read(source) catch e { return report_mistakes(options.story, e.mistakes) }
-  found = findings.examine(story, options.limit)
-  io.write_stdout(report.render(story, found)) catch e {
+  reply = proofread(story, options.limit)
+  io.write_stdout(reply.report) catch e {
     return io.report(Exit.trouble.code, "proofread: the report is incomplete: {e}")
   }
 
-  exit_for(found).code
+  reply.exit.code
 }

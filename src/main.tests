@@ -62,6 +62,50 @@ test "the first scene can be a dead end" with scenarios {
   expect_run("def start(): pass", "story.py", CommandResult { exit_code: 1, stdout })
 }
 
+test "any one problem is enough for exit code 1" with scenarios {
+  (heading, source) = each(
+    ("Dead ends", "def start(): pass"),
+    ("Endless loops", "def start(): goto(start)"),
+    ("Unreachable scenes", "def start(): ending('')\ndef attic(): goto(start)"),
+    ("Choices that can never be offered", "def start():\n  ending('')\n  choice('', start)"),
+    ("Endings that can never be reached", "def start():\n  ending('')\n  ending('')"),
+    ("Missing scenes", "def start(): goto(attic)"),
+    ("Flags that look misspelled", "def start():\n  lit = True\n  ending('')"),
+  )
+
+  scenarios.run(main, autostart: false, files: [("story.py", source)], () => {
+    result = run_command("story.py")
+    expect result.exit_code == 1
+    expect result.stdout.contains("\n{heading}:\n")
+      and result.stdout.ends_with("\n1 problem found.\n")
+  })
+}
+
+test "a problem that's found before the limit gives exit code 1, and not 3" with scenarios {
+  stdout = """
+    Exploration stopped at the limit of 2 combinations of scene and flags.
+
+    Dead ends:
+      pit (line 4)
+        start: choose "Fall" (line 2)
+        pit: no way on, arriving with no flags
+
+    Undecided scenes:
+      hall (line 5)
+
+    1 problem found so far. Raise --limit to explore the rest.
+
+    """
+  source = """
+    def start():
+      choice("Fall", pit)
+      choice("Walk", hall)
+    def pit(): pass
+    def hall(): goto(start)
+    """
+  expect_run(source, "story.py --limit 2", CommandResult { exit_code: 1, stdout })
+}
+
 test "a limit below 1 is refused" with scenarios {
   scenarios.run(main, autostart: false, files: [("story.py", two_scenes)], () => {
     result = run_command("story.py --limit 0")

@@ -69,6 +69,7 @@ spec fn depth(arrivals: [Arrival], at: Int) -> Int {
 
 // A story with exactly `limit` positions is finished, since none had to be left out.
 pub fn explore(story: Story, limit: Limit) -> Search {
+  claim play.opening(story) returns _
   claim result.story == story and result.start == play.opening(story)
   claim result.positions.size <= limit
   claim result.is_finished or result.positions.size == limit

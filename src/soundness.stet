@@ -172,11 +172,10 @@ pub proof fn problems_are_counted(story: Story, limit: Limit) {
   }
 }
 
-// The harm: a story passes, and some reader can't finish it.
 pub proof fn a_sound_story_can_always_end(story: Story, start: Position) {
-  require is_sound(story, start)
-  claim can_always_end(story, start)
+  claim if is_sound(story, start) { can_always_end(story, start) }
 
+  if not is_sound(story, start) { return }
   prove every route: Route {
     if is_route(story, start, route.moves) { can_end(story, destination(start, route.moves)) }
   } by {
