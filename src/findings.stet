@@ -1,10 +1,12 @@
 // Everything that the proofreader has to say about a story, before it's put into words.
-import ./loops { entrances_are_points_of_no_return, every_trap_is_entered, is_entrance }
+import ./loops {
+  entrances_are_points_of_no_return, every_trap_is_entered, is_entrance, shows_a_trap,
+}
 import ./names { MissingScene, SuspectFlag }
 import ./play { Move, Position, opening }
 import ./rules {
-  Route, destination, is_free_of_traps, is_impossible, is_point_of_no_return, is_trapped,
-  is_written, is_route_to, is_shortest_route_to, reaches_at_least,
+  Route, destination, is_free_of_traps, is_impossible, is_point_of_no_return, is_route_to,
+  is_shortest_route_to, is_trapped, is_written, reaches_at_least,
 }
 import ./search { Limit, Search, counts_exactly, explore }
 import ./story { Story }
@@ -27,7 +29,7 @@ pub data Findings {
 }
 
 pub fn examine(story: Story, limit: Limit) -> Findings {
-  claim opening(story) returns _
+  claim opening(story) returns _  // This lets a caller's proofs name the opening position.
 
   // **Routes can be followed,** and end as they say. None is longer than it has to be.
   claim every found in result.endings {
@@ -137,12 +139,21 @@ pub fn examine(story: Story, limit: Limit) -> Findings {
     unseen_is_impossible(survey, event)
   }
 
+  endless_loops = endless_loops_found(survey.search)
+
+  // Any one loop shows that the story has a trap. Without this step, the proof needs a long search.
+  prove endless_loops.is_empty() or not is_free_of_traps(story, opening(story)) by {
+    if endless_loops.first() is some(found) {
+      shows_a_trap(story, opening(story), Route { moves: found.route })
+    }
+  }
+
   Findings {
     explored: survey.search.positions.size,
     is_finished: survey.search.is_finished,
     endings: endings_found(survey),
     dead_ends: dead_ends_found(survey),
-    endless_loops: endless_loops_found(survey.search),
+    endless_loops,
     impossible: with_verdict(survey, :impossible),
     undecided: with_verdict(survey, :undecided),
     missing_scenes: names.missing_scenes(story),

@@ -3,13 +3,11 @@ part proofs/loops
 
 import ./play { Move, Position, moves_from }
 import ./rules {
-  Route, connects, destination, has_move, is_free_of_traps, is_point_of_no_return, is_reachable,
-  is_route, is_trapped, leads, stops,
+  Route, destination, has_move, is_free_of_traps, is_point_of_no_return, is_reachable, is_route,
+  is_trapped, leads, stops,
 }
+import ./search { Search, found_is_reachable, one_move_on, reachable_is_found, shows_reachable }
 import ./story { Story }
-import ./search {
-  Search, found_is_reachable, misses_nothing, one_move_on, reachable_is_found, shows_reachable,
-}
 
 // Whether a reader here is known to be trapped: all that lies ahead was explored, and none of it
 // stops the story.
@@ -163,7 +161,6 @@ fn Graph.leads_to_an_exit(self) -> List<Bool> {
 
   var can_leave = List.filled(@sources.size, false), waiting = copy @exits
   for done, at in @exits {
-    invariant can_leave.size == @sources.size
     invariant every other, is_marked in can_leave {
       if is_marked { @exits.has(other) }
     }

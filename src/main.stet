@@ -51,8 +51,6 @@ fn proofread(story: Story, limit: search.Limit) -> Reply {
     == (is_too_large and findings.examine(story, limit).problem_count() == 0)
 
   found = findings.examine(story, limit)
-  prove findings.examine(story, limit) returns _
-  prove opening(story) returns _
   proof problems_are_real(story, limit)
   proof no_problem_is_missed(story, limit)
   proof a_sound_story_can_always_end(story, opening(story))

@@ -1,5 +1,5 @@
 // What the count of problems says about a story. Only claims use this module.
-import ./findings { Findings, examine }
+import ./findings { examine }
 import ./play { Position, opening }
 import ./rules {
   Route, connects, destination, is_free_of_traps, is_impossible, is_point_of_no_return, is_route,
@@ -71,6 +71,7 @@ spec fn is_never_reached(story: Story, start: Position, ending: Int) -> Bool {
   0 <= ending < story.endings.size and is_impossible(story, start, :end(ending))
 }
 
+// Even at the limit, a problem is only counted if something is really wrong.
 pub proof fn problems_are_real(story: Story, limit: Limit) {
   claim if examine(story, limit) returns found {
     if found.problem_count() > found.suspect_flags.size { not is_sound(story, opening(story)) }
@@ -78,23 +79,12 @@ pub proof fn problems_are_real(story: Story, limit: Limit) {
 
   if examine(story, limit) returns found {
     start = opening(story)
-    prove every each in found.dead_ends {
-      not is_impossible(story, start, :stuck(each.number))
-    } by {
-      shows_possible(story, start, Route { moves: each.route }, :stuck(each.number))
-    }
+    prove every each in found.dead_ends { not is_impossible(story, start, :stuck(each.number)) }
 
-    prove every each in found.endless_loops { not is_free_of_traps(story, start) } by {
-      shows_a_trap(story, start, Route { moves: each.route })
-    }
+    prove every each in found.endless_loops { not is_free_of_traps(story, start) }
 
     prove if found.dead_ends.size > 0 {
       not is_sound(story, start) and is_written(story, found.dead_ends[0].number)
-    }
-
-    prove if found.endless_loops.size > 0 {
-      is_trapped(story, destination(start, found.endless_loops[0].route))
-        and not is_sound(story, start)
     }
 
     prove if found.impossible.scenes.size > 0 {
@@ -189,7 +179,6 @@ pub proof fn a_sound_story_can_always_end(story: Story, start: Position) {
       end = destination(here, onward.moves)
       joined = Route { moves: route.moves + onward.moves }
       prove connects(story, start, joined.moves, end)
-      prove not is_route_to(story, start, joined.moves, :stuck(end.scene))
     }
   }
 }
@@ -215,9 +204,4 @@ proof fn size_is_count(numbers: [Size], size: Int, is_wanted: fn(Int) -> Bool) {
 proof fn shows_possible(story: Story, start: Position, route: Route, event: Event) {
   require is_route_to(story, start, route.moves, event)
   claim not is_impossible(story, start, event)
-}
-
-proof fn shows_a_trap(story: Story, start: Position, route: Route) {
-  require is_route(story, start, route.moves) and is_trapped(story, destination(start, route.moves))
-  claim not is_free_of_traps(story, start)
 }

@@ -150,6 +150,13 @@ proof fn stays_reachable(search: Search, position: Position, route: [Move]) {
   one_move_on(search.story, search.start, destination(position, route[..route.size - 1]), last)
 }
 
+pub proof fn shows_a_trap(story: Story, start: Position, route: Route) {
+  claim if is_route(story, start, route.moves)
+      and is_trapped(story, destination(start, route.moves)) {
+    not is_free_of_traps(story, start)
+  }
+}
+
 // A reader who ends up trapped passed a point of no return on the way.
 pub proof fn every_trap_is_entered(story: Story, start: Position) {
   claim is_free_of_traps(story, start)
@@ -169,18 +176,12 @@ proof fn passes_a_point_of_no_return(story: Story, start: Position, route: [Move
   decreases route.size
   claim any position: Position { is_point_of_no_return(story, start, position) }
 
-  if route.size == 0 {
-    prove is_point_of_no_return(story, start, start)
-    return
-  }
+  if route.size == 0 { return }
 
   before = route[..route.size - 1]
-  last = route[route.size - 1]
   if is_trapped(story, destination(start, before)) {
     passes_a_point_of_no_return(story, start, before)
   } else {
     shows_reachable(story, start, Route { moves: before })
-    prove leads(story, destination(start, before), last.choice, last.to)
-    prove is_point_of_no_return(story, start, last.to)
   }
 }

@@ -102,10 +102,6 @@ proof fn shorter_route_ends_before(search: Search, number: Int, route: [Move]) {
   if route.size == 0 { return }
   before = route[..route.size - 1]
   shorter_route_ends_before(search, search.arrivals[number].from, before)
-  earlier = search.positions.position(destination(search.start, before)) else return
-  prove is_explored(search.story, search.positions, earlier, number)
-  last = route[route.size - 1]
-  prove leads(search.story, search.positions.key_at(earlier), last.choice, last.to)
 }
 
 pub proof fn shows_reachable(story: Story, start: Position, route: Route) {
