@@ -98,6 +98,9 @@ pub fn examine(story: Story, limit: Limit) -> Findings {
     if result.is_finished { result.impossible } else { result.undecided },
   )
 
+  // **Each ending and dead end that was seen has a route,** even if the limit was reached.
+  claim lists_the_seen(Survey.of(explore(story, limit)), result)
+
   // **A finished search misses nothing that's impossible,** no ending and no dead end.
   claim if result.is_finished {
     lists_the_impossible(story, opening(story), result.impossible)
@@ -186,6 +189,16 @@ pub spec fn lists_the_impossible(story: Story, start: Position, unseen: Unseen) 
     })
     and every ending in 0..story.endings.size {
       unseen.endings.has(ending) == is_impossible(story, start, :end(ending))
+    }
+}
+
+spec fn lists_the_seen(survey: Survey, found: Findings) -> Bool {
+  story = survey.search.story
+  (every ending in 0..story.endings.size {
+    if survey.was_seen(:end(ending)) { is_listed(found.endings, ending) }
+  })
+    and every number, scene in story.scenes {
+      if scene.is_written and survey.was_seen(:stuck(number)) { is_listed(found.dead_ends, number) }
     }
 }
 
