@@ -48,15 +48,25 @@ A scene runs from top to bottom, and then the reader picks one of the choices th
 A condition is made of flags, `True`, `False`, `and`, `or` and `not`. Comments, a string on its own, `pass` and `global` inside a scene, and `from ... import` of `choice`, `goto`, `ending` or `say` outside the scenes are allowed, and do nothing. Anything else is refused, with its line number.
 
 ## What's proved
-These hold for every story, as it was extracted. src/rules.stet says what a story means, and the claims are in src/findings.stet.
-- Every route begins at the start, takes only choices whose conditions are met, and arrives at its ending, dead end or scene.
-- A scene is called unreachable only if exploration finished and no route of any length gets there. The same goes for choices and endings.
-- No more combinations are explored than the limit allows. If exploration stops there, exactly the scenes, choices and endings not yet seen are undecided.
-- If exploration finished, every ending and every dead end that a reader can reach is found.
+These hold for every story, as it was extracted. src/rules.stet says what a story means, and src/soundness.stet what it takes for nothing to be wrong with one. The claims are on `examine` in src/findings.stet, and in src/soundness.stet, src/names.stet and src/main.stet.
+- **Routes.** Every route begins at the start, takes only choices whose conditions are met, and arrives at its ending, dead end or endless loop. No shorter route gets to that ending or dead end, or to a place in that scene where a reader is found to become trapped.
+- **Unreachable scenes.** A scene is called unreachable only if exploration finished and no route of any length gets there, and then every such scene that's written is listed. The same goes for choices and endings.
+- **The limit.** Exploration stops early just when readers can reach more combinations than the limit allows. The number explored is then the limit, and otherwise it's the number that they can reach. If it stops, exactly the written scenes, choices and endings not yet seen are undecided.
+- **Endings and dead ends.** Each one that was seen is listed, once. If exploration finished, that's every one that a reader can reach.
+- **Endless loops.** A reader who follows the route to one goes on forever, whatever they choose. If exploration finished, exactly the scenes where a reader becomes trapped are listed, once each. At the limit, they're the scenes where a reader passes into a part of the story that was all explored and has no way out.
+- **Names.** Exactly the scenes that are named but not written are listed as missing. A flag that's only set or only tested is suspected, unless it has a starting value and a scene uses it, in which case it never is. A flag is called never set or never tested only if that's true.
+- **The count.** If exploration finished, the count of problems is the number of dead ends, endless loops, missing and unreachable scenes, impossible choices and impossible endings that the story really has, plus the flags that were suspected.
+- **Exit codes.** A story gets 0 just when exploration finished and it has none of those problems. A reader can then always get to an ending, whatever they've chosen so far. It gets 1 only if it really has one, and 3 just when the limit was reached with none found. Each comes only after the whole report was printed, for the file and the limit that you gave. If the story can't be read or the report can't be written, the code is 2.
+
+The proofs begin with the story that Python hands over, and end with the findings that are put into words. They're about runs that return, so they don't rule out a crash, running out of memory or a search that never ends.
 
 ## What's only tested
-- Extracting the story in Python, and putting the findings into words. test/against_python.py has Python really run random stories, compares that with the reports, and follows each printed route.
-- Which scenes are endless loops, and that each route is a shortest one.
-- That a story with exactly as many combinations as the limit counts as finished.
-- Missing scenes and misspelled flags.
-- That the story is never run, and that a line that isn't understood is refused. The Python also runs in a sandbox, with no access to your files or the network.
+- Extracting the story in Python, which includes noting where each flag is set and tested, and putting the findings into words. test/against_python.py has Python really run random stories, compares that with every line of the reports, and follows each printed route.
+- Which names look alike: the "looks like" in a report, and suspecting a flag that's both set and tested. The same script compares these with a slow model.
+- That the story is never run, and that a line that isn't understood is refused with its number.
+- Reading the command line. A wrong one exits with 2, and `--help` with 0.
+- That a million combinations, or 20,000 scenes, are explored in good time (test/large.py).
+
+## What's checked at run time
+- Python runs in a sandbox, with no access to your files or the network.
+- If Python handed over a story that refers to a scene or a choice that isn't in it, the program would crash when it got there.

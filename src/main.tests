@@ -113,6 +113,13 @@ test "a limit below 1 is refused" with scenarios {
   })
 }
 
+test "--help prints the usage" with scenarios {
+  scenarios.run(main, autostart: false, () => {
+    result = run_command("--help")
+    expect result.exit_code == 0 and result.stdout.starts_with("usage: proofread")
+  })
+}
+
 test "each mistake is reported with its file and line" with scenarios {
   stderr = "story.py:2: expected goto(scene)\nstory.py: the story needs a scene named start\n"
   expect_run("def hall():\n  goto()", "story.py", CommandResult { exit_code: 2, stderr })
