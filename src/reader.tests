@@ -173,6 +173,17 @@ test "odd text is read" {
   expect story.endings[0].title == `\ud800 \d é`
 }
 
+test "a comment that looks like an encoding's name does nothing" {
+  comment = each("# Decoding: a spy story", "# coding: latin-1", "# coding: unicode_escape")
+  story = Reader.read("{comment}\ndef start():\n  # \\n  ending('Hidden')\n  ending('Café')")
+  expect story.endings == [Ending { title: "Café", scene: 0, line: 4 }]
+}
+
+test "a story that isn't UTF-8 can name its encoding" {
+  source = concat(["# coding: latin-1\ndef start(): ending('Caf", [u8(0xe9)], "')"])
+  expect Reader.read(source).endings[0].title == "Café"
+}
+
 test "damaged source is read or refused, and never panics" (position: u16, byte: u8?) {
   var source = copy "a = True\ndef start():\n  if not a: choice('é', start, a=True)\n".bytes
   index = Int(position) % source.size
