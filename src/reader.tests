@@ -155,6 +155,22 @@ test "whatever is added anywhere on a line, that line is pointed out" {
   expect missed == []
 }
 
+// Python and its tools give a meaning to some comments, by their words and by where they are.
+test "whatever a comment says, and wherever it is, the story is the same" {
+  source = "\n\n{spaced_story}\n  ending ( 'Été \\\\n ☃ +AGE-' )"
+  expected = Reader.read(source)
+
+  topic = each("", "!", "type", "noqa", "encoding", "-*- coding", "vim: set fileencoding")
+  joint = each(": ", "=", " \\n")
+  words = each("ignore", "goto(pit)", "\"\"\"", "\\", "é", "ascii", "cp1252", "utf-7", "rot13")
+  lines = source.lines()
+  for number, line in lines {
+    var changed = lines.map(each_line => "{each_line}")
+    changed[number] = "{line}# {topic}{joint}{words}"
+    expect Reader.read(changed.join("\n")) == expected
+  }
+}
+
 test "the lines of a scene that's written twice are read too" {
   expect mistakes_in("def start(): pass\ndef start():\n  goto()")
     == ["2: the scene start is already written on line 1", "3: expected goto(scene)"]
