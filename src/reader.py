@@ -25,13 +25,21 @@ class Misread(Exception):
 
 def read(source):
     try:
-        return StoryReader().read(ast.parse(source))
+        return StoryReader().read(ast.parse(decode(source)))
     except SyntaxError as error:
         raise Unreadable([Mistake(error.lineno or None, error.msg)]) from None
     except ValueError as error:
         raise Unreadable([Mistake(None, str(error))]) from None
     except (RecursionError, MemoryError):
         raise Unreadable([Mistake(None, "the story is nested too deeply for Python to read")]) from None
+
+
+def decode(source):
+    """Python would take even "# Decoding: a tale" to name an encoding, so it only decodes what isn't UTF-8."""
+    try:
+        return source.decode("utf-8-sig")
+    except UnicodeDecodeError:
+        return source
 
 
 class StoryReader:
