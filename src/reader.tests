@@ -1,7 +1,7 @@
 // These tests call the real Python, in its sandbox.
 import ./story { Arm, Change, Choice, Ending, Flag, Scene }
 
-fn mistakes_in(source: Str) -> List<Text> {
+fn mistakes_in(source: [u8]) -> List<Text> {
   _ = Reader.read(source) catch e {
     return e.mistakes.map(mistake => "{mistake.line else 0}: {mistake.message}")
   }
@@ -198,6 +198,16 @@ test "a comment that looks like an encoding's name does nothing" {
 test "a story that isn't UTF-8 can name its encoding" {
   source = concat(["# coding: latin-1\ndef start(): ending('Caf", [u8(0xe9)], "')"])
   expect Reader.read(source).endings[0].title == "Café"
+}
+
+test "a Windows apostrophe in the middle of some prose is blamed on its own line" {
+  source = concat(["def start():\n  '''It", [u8(0x92)], "s dark.\n  And cold.\n  '''"])
+  expect mistakes_in(source) == ["2: this line isn't UTF-8 text, so save the story as UTF-8"]
+}
+
+test "a story that was saved as UTF-16 is refused in plain words" {
+  source = concat([[u8(0xff), 0xfe], "def start(): pass".bytes.flat_map(byte => [byte, 0])])
+  expect mistakes_in(source) == ["1: this line isn't UTF-8 text, so save the story as UTF-8"]
 }
 
 test "damaged source is read or refused, and never panics" (position: u16, byte: u8?) {
