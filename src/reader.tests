@@ -210,6 +210,21 @@ test "a story that was saved as UTF-16 is refused in plain words" {
   expect mistakes_in(source) == ["1: this line isn't UTF-8 text, so save the story as UTF-8"]
 }
 
+test "wherever a byte that isn't text is put, its line is pointed out" {
+  newline = each("\n", "\r\n", "\r")
+  beginning = each("", "\u{feff}", "# coding: utf-8", "# coding: ascii", "# Decoding: a tale")
+  byte = each(u8(0), 0x80, 0xc3, 0xff)
+  lines = "{beginning}\n'''Été\n\u{c}\u{2028}\n'''\n# A note\n{spaced_story}".lines()
+  for number, line in lines {
+    above = lines[..number].map(earlier => "{earlier}{newline}").join("")
+    below = lines[number + 1..].map(later => "{newline}{later}").join("")
+    for at in 0..=line.size {
+      source = concat([above, line.bytes[..at], [byte], line.bytes[at..], below])
+      expect mistakes_in(source) is [mistake] and mistake.starts_with("{number + 1}: ")
+    }
+  }
+}
+
 test "damaged source is read or refused, and never panics" (position: u16, byte: u8?) {
   var source = copy "a = True\ndef start():\n  if not a: choice('é', start, a=True)\n".bytes
   index = Int(position) % source.size
