@@ -23,7 +23,7 @@
 - A flag looks misspelled if it's tested but never set, or set but never tested. So does one that's within a typo of a better established flag with the same digits: one with a starting value, or else a commoner or an earlier one.
 - A flag with a starting value is never suspected, unless no scene uses it. That's how to keep both `door_a` and `door_b`.
 - Names are compared without capitals and underscores. "Looks like" allows no typo up to 3 characters, one up to 7, and two beyond that, going by the longer name. It names the closest match, or the earliest of equals.
-- A story is read as UTF-8. A comment such as `# coding: latin-1` only counts in a file that isn't UTF-8.
+- A story is read as UTF-8. A comment such as `# coding: latin-1` only counts in a file that isn't UTF-8. Without one, such a file is refused at its first bad byte, even if that's in a comment.
 - `...` isn't understood, so a scene that's still to be filled in needs `pass` or a string.
 - A story is refused if it has no `start`, two scenes with one name, two starting values for one flag, or a choice that sets a flag twice.
 - A condition can be nested 40 deep, since deeper data can't be passed from Python.

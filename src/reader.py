@@ -1,6 +1,9 @@
 """The Python side of reader.stet. It parses a story, and never runs any of it."""
 import ast
+import re
+import tokenize
 import warnings
+from contextlib import suppress
 
 from stet import Arm, Change, Choice, Condition, Ending, Flag, Mistake, Scene, Step, Story, Unreadable
 
@@ -9,6 +12,10 @@ warnings.simplefilter("ignore")
 
 # Only about 250 levels of nesting can cross to Stet, and Python's 100 levels of ifs may take 200.
 MAX_CONDITION_DEPTH = 40
+
+# A zero byte, or the surrogate that stands for a byte that couldn't be decoded.
+NOT_TEXT = re.compile("[\0\ud800-\udfff]")
+LINE_BREAK = re.compile("\r\n?|\n")
 
 USAGE = {
     "choice": 'choice("Text", scene), with any flag changes after the scene, such as has_key=True',
@@ -35,11 +42,21 @@ def read(source):
 
 
 def decode(source):
-    """Python would take even "# Decoding: a tale" to name an encoding, so it only decodes what isn't UTF-8."""
-    try:
-        return source.decode("utf-8-sig")
-    except UnicodeDecodeError:
-        return source
+    """Python would take even "# Decoding: a tale" to name an encoding, so UTF-8 is tried first."""
+    text = source.decode("utf-8-sig", "surrogateescape")
+    if NOT_TEXT.search(text):
+        with suppress(SyntaxError, LookupError, UnicodeError):
+            text = source.decode(named_encoding(source))
+    if found := NOT_TEXT.search(text):
+        line = len(LINE_BREAK.findall(text, 0, found.start())) + 1
+        raise Unreadable([Mistake(line, "this line isn't UTF-8 text, so save the story as UTF-8")])
+    return text
+
+
+def named_encoding(source):
+    # The lines that it looks through have to be UTF-8, and any bytes can be converted from Latin-1.
+    lines = (line.decode("latin-1").encode() for line in source.splitlines(keepends=True))
+    return tokenize.detect_encoding(lines.__next__)[0]
 
 
 class StoryReader:

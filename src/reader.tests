@@ -196,7 +196,9 @@ test "a comment that looks like an encoding's name does nothing" {
 }
 
 test "a story that isn't UTF-8 can name its encoding" {
-  source = concat(["# coding: latin-1\ndef start(): ending('Caf", [u8(0xe9)], "')"])
+  accent = [u8(0xe9)]
+  source =
+    concat(["# By Ren", accent, "\n# coding: latin-1\ndef start(): ending('Caf", accent, "')"])
   expect Reader.read(source).endings[0].title == "Café"
 }
 
