@@ -41,6 +41,11 @@ test "numbered, short and vouched-for flags may look alike" {
   expect suspects_among("door_a = False\ndoor_b = False", ["door_a", "door_b"]).is_empty()
 }
 
+test "flags that are numbered in another script may look alike too" {
+  (first, second) = each(("द्वार१", "द्वार२"), ("باب١", "باب٢"), ("ประตู๑", "ประตู๒"))
+  expect suspects_among("", [first, second]).is_empty()
+}
+
 test "a missing scene is matched with the closest written one" {
   source = """
     def start():
