@@ -101,7 +101,7 @@ type Spelling { chars: List<Char>, digits: List<Char> }
 
 fn Spelling.of(name: Str) -> Spelling {
   chars = unicode.lower(name).char_list().filter(char => char != '_')
-  Spelling { digits: chars.filter(char => char.is_digit()), chars }
+  Spelling { digits: chars.filter(char => unicode.is_digit(char)), chars }
 }
 
 // Short names are alike by chance, so they're allowed fewer typos.
