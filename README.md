@@ -56,7 +56,7 @@ These hold for every story, as it was extracted. src/rules.stet says what a stor
 - **Endless loops.** A reader who follows the route to one goes on forever, whatever they choose. If exploration finished, exactly the scenes where a reader becomes trapped are listed, once each. At the limit, they're the scenes where a reader passes into a part of the story that was all explored and has no way out.
 - **Names.** Exactly the scenes that are named but not written are listed as missing. A flag that's only set or only tested is suspected, unless it has a starting value and a scene uses it, in which case it never is. A flag is called never set or never tested only if that's true.
 - **The count.** If exploration finished, the count of problems is the number of dead ends, endless loops, missing and unreachable scenes, impossible choices and impossible endings that the story really has, plus the flags that were suspected.
-- **Exit codes.** A story gets 0 just when exploration finished and it has none of those problems. A reader can then always get to an ending, whatever they've chosen so far. It gets 1 only if it really has one, and 3 just when the limit was reached with none found. Each comes only after the whole report was printed, for the file and the limit that you gave. If the story can't be read or the report can't be written, the code is 2.
+- **Exit codes.** A story gets 0 just when exploration finished and it has none of those problems. A reader can then always get to an ending, whatever they've chosen so far. It gets 1 just when the findings list a problem, even at the limit, and then it really has a fault or a flag was suspected. It gets 3 just when the limit was reached with none listed. Each comes only after the whole report was printed, for the file and the limit that you gave. If the story can't be read or the report can't be written, the code is 2.
 
 The proofs begin with the story that Python hands over, and end with the findings that are put into words. They're about runs that return, so they don't rule out a crash, running out of memory or a search that never ends.
 

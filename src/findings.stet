@@ -322,6 +322,14 @@ fn numbers_where(count: Size, is_wanted: fn(Size) -> Bool) -> List<Size> {
 pub fn Unseen.size(self) -> Int { @scenes.size + @choices.size + @endings.size }
 pub fn Unseen.is_empty(self) -> Bool { @size() == 0 }
 
+pub spec fn Findings.lists_a_problem(self) -> Bool {
+  not (@dead_ends.is_empty()
+    and @endless_loops.is_empty()
+    and @impossible == Unseen { scenes: [], choices: [], endings: [] }
+    and @missing_scenes.is_empty()
+    and @suspect_flags.is_empty())
+}
+
 // What's undecided isn't counted, since it may be fine.
 pub fn Findings.problem_count(self) -> Int {
   @dead_ends.size

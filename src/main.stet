@@ -50,6 +50,9 @@ fn proofread(story: Story, limit: search.Limit) -> Reply {
   claim (result.exit.code == 3)
     == (is_too_large and findings.examine(story, limit).problem_count() == 0)
 
+  // The harm: a report lists a fault, and its exit code says that none was found.
+  claim (result.exit.code == 1) == findings.examine(story, limit).lists_a_problem()
+
   found = findings.examine(story, limit)
   proof problems_are_real(story, limit)
   proof no_problem_is_missed(story, limit)
