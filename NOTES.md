@@ -4,6 +4,10 @@
 - **How is a story written?** SPEC.md only says "simple functions". We chose `choice(...)`, `goto(...)`, `ending(...)`, `if` and plain assignments, as README.md shows. If the circle already has a style, only src/reader.py has to learn it.
 - **Is a loop with no way out a dead end?** We think that a reader would say so. It's reported too, under a heading of its own.
 - **Is a "stranded" scene something other than an unreachable one?** We take them to be the same.
+- **Should the route to an endless loop show the way in?** If a loop has two, the shortest route to one may go through the other, so the writers don't see the second until they've mended the first. We could print the shortest route that's trapped only at its last move.
+- **Should `...` mark a scene that's still to be written?** It's refused, so one such stub holds up the whole report. We could read it as `pass`, and report a dead end.
+- **Should long routes be shortened?** Each is printed in full. A chain of 500 scenes with an ending off each gives a report of 4 MB, and one of 5,000 gives 435 MB and needs 2 GB of memory. A route could begin "as for that ending, up to this scene".
+- **Should the limit bound time and memory too?** It counts combinations, as SPEC.md says, but the cost also grows with the choices in each (README.md). We could count the choices tried as well, and leave more undecided.
 
 ## Rules that must always hold
 1. I can follow any route that's printed: it begins at the start, and each choice on it is on offer when I get there.
@@ -26,5 +30,6 @@
 - A story is read as UTF-8. A comment such as `# coding: latin-1` only counts in a file that isn't UTF-8. Without one, such a file is refused at its first bad byte, even if that's in a comment.
 - `...` isn't understood, so a scene that's still to be filled in needs `pass` or a string.
 - A story is refused if it has no `start`, two scenes with one name, two starting values for one flag, or a choice that sets a flag twice.
-- A condition can be nested 40 deep, since deeper data can't be passed from Python.
-- Control characters in a choice's text or an ending's title are printed as U+FFFD.
+- A flag and a scene can share a name, and have nothing to do with each other. Either can be called `choice`, `goto`, `ending` or `say`.
+- A condition can be nested 40 deep, since deeper data can't be passed from Python. What's too deep for Python's own parser, such as an `if` with 3,000 `elif`s, is refused with no line number.
+- Control characters, including tabs, and direction marks in a choice's text or an ending's title are printed as U+FFFD.

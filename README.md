@@ -5,7 +5,7 @@ Reads a branching story that's written as Python functions, without running it. 
     tmp/main examples/lighthouse.py              # prints examples/lighthouse.txt
     tmp/main --limit 5 examples/lighthouse.py    # stops early, and lists what's undecided
 
-Keep the folder main.foreign beside the program. It explores at most 1,000,000 combinations of scene and flags, unless you give another `--limit`. That many take several seconds and a few hundred megabytes.
+Keep the folder main.foreign beside the program. It explores at most 1,000,000 combinations of scene and flags, unless you give another `--limit`. That many take several seconds and a few hundred megabytes if a scene offers up to about 30 choices. With 100 they can take a gigabyte, and with 300 a minute. Each route is printed in full, so a long story with many endings has a very long report.
 
 | Exit code | Meaning |
 |-|-|
@@ -64,8 +64,9 @@ The proofs begin with the story that Python hands over, and end with the finding
 - Extracting the story in Python, which includes noting where each flag is set and tested, and putting the findings into words. test/against_python.py has Python really run random stories, compares that with every line of the reports, and follows each printed route.
 - Which names look alike: the "looks like" in a report, and suspecting a flag that's both set and tested. The same script compares these with a slow model.
 - That the story is never run, and that a line that isn't understood is refused with its number.
+- The number of problems found so far, if the limit was reached.
 - Reading the command line. A wrong one exits with 2, and `--help` with 0.
-- That a million combinations, or 20,000 scenes, are explored in good time (test/large.py).
+- That a million combinations with about 30 choices each, or 20,000 scenes with one ending, are explored in good time (test/large.py).
 
 ## What's checked at run time
 - Python runs in a sandbox, with no access to your files or the network.
