@@ -1,13 +1,7 @@
 # Notes
 
 ## Open questions about the spec
-- **How is a story written?** SPEC.md only says "simple functions". We chose `choice(...)`, `goto(...)`, `ending(...)`, `if` and plain assignments, as README.md shows. If the circle already has a style, only src/reader.py has to learn it.
-- **Is a loop with no way out a dead end?** We think that a reader would say so. It's reported too, under a heading of its own.
-- **Is a "stranded" scene something other than an unreachable one?** We take them to be the same.
-- **Should the route to an endless loop show the way in?** If a loop has two, the shortest route to one may go through the other, so the writers don't see the second until they've mended the first. We could print the shortest route that's trapped only at its last move.
-- **Should `...` mark a scene that's still to be written?** It's refused, so one such stub holds up the whole report. We could read it as `pass`, and report a dead end.
-- **Should long routes be shortened?** Each is printed in full. A chain of 500 scenes with an ending off each gives a report of 4 MB, and one of 5,000 gives 435 MB and needs 2 GB of memory. A route could begin "as for that ending, up to this scene".
-- **Should the limit bound time and memory too?** It counts combinations, as SPEC.md says, but the cost also grows with the choices in each (README.md). We could count the choices tried as well, and leave more undecided.
+None.
 
 ## Rules that must always hold
 1. I can follow any route that's printed: it begins at the start, and each choice on it is on offer when I get there.
@@ -17,10 +11,16 @@
 5. My story is never run.
 6. A line that the proofreader doesn't understand is pointed out to me, and never skipped.
 7. Exit code 0 means that exploration finished and nothing is wrong. Every problem is counted, once.
+8. If I follow the route to an endless loop, its last move is the one that traps me, and no shorter route traps me on arriving at that scene. If I'm trapped from the beginning, it has no moves.
+9. A story gets the same report and exit code whether its empty parts are written `...` or `pass`.
 
 ## Other rules
+- The "simple functions" of SPEC.md are written as README.md shows, and its "stranded" scenes are the unreachable ones.
+- The limit counts combinations of scene and flags, and nothing else, so it doesn't bound time or memory.
+- Every route is printed in full, so that a writer can follow it without looking elsewhere.
 - A dead end is a scene that a reader can arrive at with no choice, jump or ending. A scene is listed once, with a shortest route, however many combinations of flags get stuck there.
-- An endless loop is named by each scene where a reader can become trapped. Its route is a shortest one, so it may enter the loop by another of those scenes. One that can lead to a dead end, a missing scene or an unexplored combination isn't reported.
+- Endless loops have their own heading, apart from dead ends. A loop is named by each scene where a reader can become trapped. One that can lead to a dead end, a missing scene or an unexplored combination isn't a trap, and isn't reported.
+- Of equally short routes into an endless loop's scene, the one that's printed takes the earlier listed choice at the first place where they differ. "Arriving with" gives the flags at the end of that route.
 - A missing scene is one that's named but has no function. It's reported wherever it's named, even on a line that no reader reaches, and never as a dead end, unreachable or undecided.
 - Each `ending(...)` is an ending of its own, even if two have the same title.
 - The choices and endings of an unreachable scene are listed too, and each counts as a problem. What's undecided doesn't count.
@@ -28,7 +28,7 @@
 - A flag with a starting value is never suspected, unless no scene uses it. That's how to keep both `door_a` and `door_b`.
 - Names are compared without capitals and underscores. "Looks like" allows no typo up to 3 characters, one up to 7, and two beyond that, going by the longer name. It names the closest match, or the earliest of equals.
 - A story is read as UTF-8. A comment such as `# coding: latin-1` only counts in a file that isn't UTF-8. Without one, such a file is refused at its first bad byte, even if that's in a comment.
-- `...` isn't understood, so a scene that's still to be filled in needs `pass` or a string.
+- `...` on its own does nothing, wherever `pass` is allowed. A scene with nothing else in it is a dead end if a reader can get there, and unreachable otherwise. Outside the scenes, in a condition, as a flag's value or as an argument, `...` is refused with its line.
 - A story is refused if it has no `start`, two scenes with one name, two starting values for one flag, or a choice that sets a flag twice.
 - A flag and a scene can share a name, and have nothing to do with each other. Either can be called `choice`, `goto`, `ending` or `say`.
 - A condition can be nested 40 deep, since deeper data can't be passed from Python. What's too deep for Python's own parser, such as an `if` with 3,000 `elif`s, is refused with no line number.
