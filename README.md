@@ -45,7 +45,9 @@ A scene runs from top to bottom, and then the reader picks one of the choices th
 | `flag = condition` | Change a flag |
 | `if`, `elif`, `else` | Test the flags as they are on that line |
 
-A condition is made of flags, `True`, `False`, `and`, `or` and `not`. Comments, a string on its own, `pass` and `global` inside a scene, and `from ... import` of `choice`, `goto`, `ending` or `say` outside the scenes are allowed, and do nothing. Anything else is refused, with its line number.
+A condition is made of flags, `True`, `False`, `and`, `or` and `not`. Comments, a string on its own, `pass`, `...` and `global` inside a scene, and `from ... import` of `choice`, `goto`, `ending` or `say` outside the scenes are allowed, and do nothing. Anything else is refused, with its line number.
+
+To hold a place for a scene that's still to be written, give it the body `...`. It's reported as a dead end if a reader can get there.
 
 ## What's proved
 These hold for every story, as it was extracted. src/rules.stet says what a story means, and src/soundness.stet what it takes for nothing to be wrong with one. The claims are on `examine` in src/findings.stet, and in src/soundness.stet, src/names.stet and src/main.stet.

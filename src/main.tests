@@ -62,11 +62,88 @@ test "the first scene can be a dead end" with scenarios {
   expect_run("def start(): pass", "story.py", CommandResult { exit_code: 1, stdout })
 }
 
+test "a scene that's still to be written is a dead end" with scenarios {
+  source = """
+    def start():
+        choice("Go home", home)
+        choice("Go to the fair", fair)
+
+    def fair():
+        {each("...", "pass")}
+
+    def home():
+        ending("Home")
+    """
+  stdout = """
+    Exploration finished after 3 combinations of scene and flags.
+
+    Endings found:
+      "Home" in home (line 9)
+        start: choose "Go home" (line 2)
+        home: the end
+
+    Dead ends:
+      fair (line 5)
+        start: choose "Go to the fair" (line 3)
+        fair: no way on, arriving with no flags
+
+    1 problem found.
+
+    """
+  expect_run(source, "story.py", CommandResult { exit_code: 1, stdout })
+}
+
+test "three dots among a scene's other lines do nothing" with scenarios {
+  source = """
+    def start():
+        ...
+        if met_cat:
+            ...
+        else:
+            choice("Greet the cat", start, met_cat=True)
+        choice("Go home", home)
+
+    def home():
+        ...  # More prose to come.
+        ending("Home")
+    """
+  stdout = """
+    Exploration finished after 4 combinations of scene and flags.
+
+    Endings found:
+      "Home" in home (line 11)
+        start: choose "Go home" (line 7)
+        home: the end
+
+    No problems found.
+
+    """
+  expect_run(source, "story.py", CommandResult { stdout })
+}
+
+test "three dots are refused as an argument, and outside the scenes" with scenarios {
+  as_argument = """
+    def start():
+        choice("Go home", home)
+        choice("Go to the fair", ...)
+
+    def home():
+        ending("Home")
+    """
+  (source, line) = each((as_argument, 3), ("def start():\n    ending(\"Home\")\n\n...\n", 4))
+  scenarios.run(main, autostart: false, files: [("story.py", source)], () => {
+    result = run_command("story.py")
+    expect result.exit_code == 2 and result.stdout == ""
+    expect result.stderr.starts_with("story.py:{line}: ")
+  })
+}
+
 test "any one problem is enough for exit code 1" with scenarios {
   (heading, source) = each(
     ("Dead ends", "def start(): pass"),
     ("Endless loops", "def start(): goto(start)"),
     ("Unreachable scenes", "def start(): ending('')\ndef attic(): goto(start)"),
+    ("Unreachable scenes", "def start(): ending('')\ndef attic(): ..."),
     ("Choices that can never be offered", "def start():\n  ending('')\n  choice('', start)"),
     ("Endings that can never be reached", "def start():\n  ending('')\n  ending('')"),
     ("Missing scenes", "def start(): goto(attic)"),

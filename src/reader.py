@@ -4,6 +4,7 @@ import re
 import tokenize
 import warnings
 from contextlib import suppress
+from types import EllipsisType
 
 from stet import Arm, Change, Choice, Condition, Ending, Flag, Mistake, Scene, Step, Story, Unreadable
 
@@ -132,7 +133,7 @@ class StoryReader:
                 name in self.scene_numbers
             ):
                 raise Misread(node, f"to jump to that scene, write goto({name})")
-            case ast.Pass() | ast.Global() | ast.Expr(ast.Constant(str())):
+            case ast.Pass() | ast.Global() | ast.Expr(ast.Constant(str() | EllipsisType())):
                 return None
         raise Misread(node, "expected choice(...), goto(...), ending(...), say(...), an if or a flag change")
 

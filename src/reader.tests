@@ -71,7 +71,18 @@ test "a line of a scene that isn't understood is pointed out" {
     "ending()",
     "say(f'\{goto(start)}')",
     "42",
-    "...",
+    "if ...: pass",
+    "if lit and not ...: pass",
+    "lit = ...",
+    "choice(..., start)",
+    "choice('Go', ...)",
+    "choice('Go', start, ...)",
+    "choice('Go', start, lit=...)",
+    "goto(...)",
+    "ending(...)",
+    "say(...)",
+    "..., ...",
+    "Ellipsis",
     "None",
     "True",
     "b'Prose'",
@@ -95,6 +106,9 @@ test "a line outside the scenes that isn't understood is pointed out" {
     "async def hall(): pass",
     "42",
     "pass",
+    "...",
+    "dark = ...",
+    "def hall() -> ...: pass",
     "global lit",
     "lit = False",
     "dark = not lit",
@@ -107,6 +121,19 @@ test "a line outside the scenes that isn't understood is pointed out" {
 
   expect mistakes_in("lit = True\ndef start(): pass\n{line}") is [mistake]
     and mistake.starts_with("3: ")
+}
+
+test "three dots are read as pass is, wherever they stand" {
+  source = each(
+    "def start(): pass",
+    "def start():\n  pass  # To come.\n  ending('Home')\n  pass",
+    "def start(): pass; goto(start); pass",
+    "def start():\n  if a: pass\n  elif b: pass\n  else: pass",
+    "def start():\n  if a: goto(start)\n  else:\n    pass\n    if b:\n      pass",
+    "def start(): ending('Home')\ndef attic(): pass",
+  )
+
+  expect Reader.read(source.replace("pass", "...")) == Reader.read(source)
 }
 
 // It has every kind of line that's understood, with a space wherever more could be written.
@@ -123,6 +150,7 @@ const spaced_story = """
       choice ( 'Enter' , start , lit = False )
     elif seen :
       pass
+      ...
     else :
       goto ( start )
     ending ( 'Home' )

@@ -83,7 +83,7 @@ class DrawnStory:
             return f"{self.mention(rng.choice(self.cast), self.set_on)} = {self.condition()}"
         if kind == "goto":
             return f"goto({self.target()})"
-        return rng.choice([f"say({text!r})", repr(text), "pass  # goto(pit)"])
+        return rng.choice([f"say({text!r})", repr(text), "pass  # goto(pit)", "..."])
 
     def condition(self, depth=2):
         rng = self.rng
