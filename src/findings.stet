@@ -1,6 +1,7 @@
 // Everything that the proofreader has to say about a story, before it's put into words.
 import ./loops {
-  entrances_are_points_of_no_return, every_trap_is_entered, is_entrance, shows_a_trap,
+  entrances_are_points_of_no_return, every_trap_is_entered, is_entrance, is_shortest_way_in,
+  shows_a_trap,
 }
 import ./names { MissingScene, SuspectFlag }
 import ./play { Move, Position, opening }
@@ -215,23 +216,16 @@ spec fn lists_the_unseen(survey: Survey, unseen: Unseen) -> Bool {
     }
 }
 
-// Whether this has each scene with an entrance, once, with a shortest route to any in that scene.
+// Whether this has each scene with an entrance, once, with a shortest way into that scene.
 spec fn lists_the_entrances(search: Search, list: [Reached]) -> Bool {
   list.all_distinct(found => found.number)
-    and (every found in list { is_nearest_entrance(search, found) })
+    and (every found in list { is_route_to_entrance(search, found.route, found.number) })
+    and (every found in list { is_shortest_way_in(search, found.route, found.number) })
     and every at in 0..search.positions.size {
       if is_entrance(search, search.positions.key_at(at)) {
         is_listed(list, search.positions.key_at(at).scene)
       }
     }
-}
-
-spec fn is_nearest_entrance(search: Search, found: Reached) -> Bool {
-  is_route_to_entrance(search, found.route, found.number) and every other: Route {
-    if is_route_to_entrance(search, other.moves, found.number) {
-      other.moves.size >= found.route.size
-    }
-  }
 }
 
 spec fn is_route_to_entrance(search: Search, route: [Move], scene: Size) -> Bool {
@@ -279,9 +273,12 @@ fn endless_loops_found(search: Search) -> List<Reached> {
   claim lists_the_entrances(search, result)
   claim every each in result { each.number < search.story.scenes.size }
 
-  loops.points_of_no_return(search).map(at => {
-    Reached { number: search.positions.key_at(at).scene, route: search.route_to(at) }
-  })
+  var found = List<Reached>()
+  for number, way_in in loops.ways_in(search) {
+    if way_in is some(route) { found.push(Reached { number, route }) }
+  }
+
+  found
 }
 
 fn with_verdict(survey: Survey, verdict: Verdict) -> Unseen {

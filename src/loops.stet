@@ -4,7 +4,7 @@ part proofs/loops
 import ./play { Move, Position, moves_from }
 import ./rules {
   Route, destination, has_move, is_free_of_traps, is_point_of_no_return, is_reachable, is_route,
-  is_trapped, leads, stops,
+  is_trapped, leads, position_after, stops,
 }
 import ./search { Search, found_is_reachable, one_move_on, reachable_is_found, shows_reachable }
 import ./story { Story }
@@ -30,50 +30,59 @@ pub spec fn is_entrance(search: Search, position: Position) -> Bool {
     })
 }
 
-// Returns the numbers of the positions at which a reader becomes trapped, one for each scene that
-// has any, in the order of the scenes.
-pub fn points_of_no_return(search: Search) -> List<Size> {
-  claim every at in result {
-    at < search.positions.size and is_entrance(search, search.positions.key_at(at))
+// Whether a reader can follow this route, and its last move shuts them in, on arriving at this
+// scene. A route with no moves counts if they're shut in from the beginning.
+pub spec fn is_way_in(search: Search, route: [Move], scene: Int) -> Bool {
+  end = destination(search.start, route)
+  is_route(search.story, search.start, route)
+    and end.scene == scene
+    and is_shut_in(search, end)
+    and (route.is_empty()
+      or not is_shut_in(search, position_after(search.start, route, route.size - 1)))
+}
+
+pub spec fn is_shortest_way_in(search: Search, route: [Move], scene: Int) -> Bool {
+  is_way_in(search, route, scene) and every other: Route {
+    if is_way_in(search, other.moves, scene) { other.moves.size >= route.size }
+  }
+}
+
+// Returns, for each scene, a shortest route that traps a reader on arriving there, if any does.
+// Positions are numbered in the order of their routes, by length and then by choices, so the first
+// such move from the first position that has one settles a tie as well.
+pub fn ways_in(search: Search) -> List<List<Move>?> {
+  claim result.size == search.story.scenes.size
+  claim every scene, way_in in result {
+    if way_in is some(route) {
+      is_shortest_way_in(search, route, scene)
+        and is_entrance(search, destination(search.start, route))
+    }
   }
 
-  claim every at in result { search.positions.key_at(at).scene < search.story.scenes.size }
-  claim result.all_distinct(at => search.positions.key_at(at).scene)
-
-  // Each scene with an entrance is listed, by the first that was found.
-  claim every other in 0..search.positions.size {
-    if is_entrance(search, search.positions.key_at(other)) {
-      any at in result {
-        at <= other and search.positions.key_at(at).scene == search.positions.key_at(other).scene
-      }
+  claim every at in 0..search.positions.size {
+    if is_entrance(search, search.positions.key_at(at)) {
+      result.get(search.positions.key_at(at).scene) is some(some(_))
     }
   }
 
   graph = Graph.of(search)
   can_leave = graph.leads_to_an_exit()
-  var first: List<Size?> = search.story.scenes.map(_ => none)
-  for at, sources in graph.sources {
-    invariant every scene, found in first {
-      if found is some(number) {
-        number < at
-          and search.positions.key_at(number).scene == scene
-          and is_entrance(search, search.positions.key_at(number))
+  brinks = graph.first_brinks(can_leave)
+  var routes: List<List<Move>?> = search.story.scenes.map(_ => none)
+  if not can_leave[0] { routes[search.start.scene] = [] }
+
+  // One position can be the brink for thousands of scenes, so its moves are only listed once.
+  for from in Set.of(brinks.filter_map(brink => brink)) {
+    for move in moves_from(search.story, search.positions.key_at(from)) {
+      to = search.positions.position(move.to) else continue
+      scene = move.to.scene
+      if not can_leave[to] and brinks[scene] == from and routes[scene] is none {
+        routes[scene] = search.route_to(from) + [move]
       }
     }
-
-    invariant every other in 0..at {
-      if is_entrance(search, search.positions.key_at(other)) {
-        first.get(search.positions.key_at(other).scene) is some(some(number)) and number <= other
-      }
-    }
-
-    is_way_in = not can_leave[at] and (at == 0 or sources.any(source => can_leave[source]))
-    prove is_way_in == is_entrance(search, search.positions.key_at(at))
-    scene = search.positions.key_at(at).scene
-    if is_way_in and first[scene] is none { first[scene] = at }
   }
 
-  first.filter_map(at => at)
+  routes
 }
 
 // `sources[at]` has the positions with a move to that one.
@@ -220,4 +229,18 @@ spec fn are_marked_rightly(search: Search, marks: [Bool], waiting: [Size]) -> Bo
         not is_exit(search, at)
       }
     }
+}
+
+// Returns, for each scene, the first position from which one move traps a reader in that scene.
+fn Graph.first_brinks(self, can_leave: [Bool]) -> List<Size?> {
+  var brinks: List<Size?> = @search.story.scenes.map(_ => none)
+  for at, sources in @sources {
+    if can_leave[at] { continue }
+    scene = @search.positions.key_at(at).scene
+    for from in sources {
+      if can_leave[from] { brinks[scene] = min(from, brinks[scene] else from) }
+    }
+  }
+
+  brinks
 }

@@ -3,7 +3,20 @@ import ./search { Limit, explore }
 
 fn traps(source: Str, limit: Limit = 100) -> List<Text> {
   search = explore(Reader.read(source), limit)
-  points_of_no_return(search).map(at => search.story.scenes[search.positions.key_at(at).scene].name)
+  ways_in(search).filter_map(way_in => {
+    route = try way_in
+    arrival = route.last()?.to else search.start
+    search.story.scenes[arrival.scene].name
+  })
+}
+
+// Returns the labels of the choices on the way into the story's first scene.
+fn way_into_first_scene(source: Str) -> Text {
+  search = explore(Reader.read(source), 100)
+  route = ways_in(search)[0] else return "no way in"
+  route
+    .map(move => move.choice.map(number => search.story.choices[number].label) else "jump")
+    .join(", ")
 }
 
 test "a scene that jumps to itself is a trap" {
@@ -58,4 +71,67 @@ test "a trap is reported at the limit, if all of it was explored" {
     def out(): ending("Out")
     """
   expect traps(source, 2) == ["pit"]
+}
+
+test "a shorter way in wins, even if a longer one has earlier choices and a nearer trap" {
+  source = """
+    def tunnel(): goto(well)
+    def well(): goto(tunnel)
+    def start():
+      choice("Well", well)
+      choice("Long way", lane)
+      choice("Short way", inn, lamp=True)
+    def lane(): choice("On", inn)
+    def inn():
+      choice("Trapdoor", tunnel)
+      choice("Leave", out)
+    def out(): ending("Out")
+    """
+  expect way_into_first_scene(source) == "Short way, Trapdoor"
+}
+
+test "of two choices in one scene, the earlier wins, even if the later one's trap was found first" {
+  source = """
+    def tunnel(): goto(well)
+    def well(): goto(tunnel)
+    def start():
+      choice("Well", well)
+      choice("Inn", inn)
+    def inn():
+      choice("Trapdoor", tunnel, lamp=True)
+      choice("Floor", tunnel)
+      choice("Leave", out)
+    def out(): ending("Out")
+    """
+  expect way_into_first_scene(source) == "Inn, Trapdoor"
+}
+
+test "a tie is settled where the routes first differ, and not by their last choices" {
+  source = """
+    def tunnel(): goto(well)
+    def well(): goto(tunnel)
+    def mill():
+      choice("Chute", tunnel)
+      choice("Leave", out)
+    def start():
+      choice("Well", well)
+      choice("Inn", inn)
+      choice("Mill", mill)
+    def inn():
+      choice("Leave", out)
+      choice("Trapdoor", tunnel, lamp=True)
+    def out(): ending("Out")
+    """
+  expect way_into_first_scene(source) == "Inn, Trapdoor"
+}
+
+test "the way in may pass through its own scene, while the reader can still leave" {
+  source = """
+    def hall():
+      if not locked: choice("Leave", out)
+      choice("Lock the door", hall, locked=True)
+    def start(): goto(hall)
+    def out(): ending("Out")
+    """
+  expect way_into_first_scene(source) == "jump, Lock the door"
 }

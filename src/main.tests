@@ -183,6 +183,181 @@ test "a problem that's found before the limit gives exit code 1, and not 3" with
   expect_run(source, "story.py --limit 2", CommandResult { exit_code: 1, stdout })
 }
 
+test "each way into an endless loop is shown" with scenarios {
+  source = """
+    def start():
+        choice("Jump in the well", well)
+        choice("Walk to the village", village)
+
+    def village():
+        choice("Go to the inn", inn)
+        choice("Go home", home)
+
+    def inn():
+        choice("Open the trapdoor", tunnel)
+        choice("Go home", home)
+
+    def well():
+        choice("Crawl", tunnel)
+
+    def tunnel():
+        choice("Crawl back", well)
+
+    def home():
+        ending("Home")
+    """
+  stdout = """
+    Exploration finished after 6 combinations of scene and flags.
+
+    Endings found:
+      "Home" in home (line 20)
+        start: choose "Walk to the village" (line 3)
+        village: choose "Go home" (line 7)
+        home: the end
+
+    Endless loops:
+      well (line 13)
+        start: choose "Jump in the well" (line 2)
+        well: goes round forever from here, arriving with no flags
+      tunnel (line 16)
+        start: choose "Walk to the village" (line 3)
+        village: choose "Go to the inn" (line 6)
+        inn: choose "Open the trapdoor" (line 10)
+        tunnel: goes round forever from here, arriving with no flags
+
+    2 problems found.
+
+    """
+  expect_run(source, "story.py", CommandResult { exit_code: 1, stdout })
+}
+
+test "the earliest of equal ways in is shown, with the flags at its end" with scenarios {
+  source = """
+    def start():
+        choice("Jump in the well", well)
+        choice("Take the lamp", village, has_lamp=True)
+
+    def village():
+        choice("Go to the inn", inn)
+        choice("Go to the mill", mill)
+        choice("Go home", home)
+
+    def mill():
+        choice("Slide down the chute", tunnel)
+        choice("Go home", home)
+
+    def inn():
+        choice("Go home", home)
+        choice("Open the trapdoor", tunnel, has_lamp=False)
+        choice("Fall through the floor", tunnel)
+
+    def well():
+        goto(tunnel)
+
+    def tunnel():
+        if has_lamp:
+            say("The walls shine.")
+        choice("Crawl back", well)
+
+    def home():
+        ending("Home")
+    """
+  stdout = """
+    Exploration finished after 9 combinations of scene and flags.
+
+    Endings found:
+      "Home" in home (line 28)
+        start: choose "Take the lamp" (line 3)
+        village: choose "Go home" (line 8)
+        home: the end
+
+    Endless loops:
+      well (line 19)
+        start: choose "Jump in the well" (line 2)
+        well: goes round forever from here, arriving with no flags
+      tunnel (line 22)
+        start: choose "Take the lamp" (line 3)
+        village: choose "Go to the inn" (line 6)
+        inn: choose "Open the trapdoor" (line 16)
+        tunnel: goes round forever from here, arriving with no flags
+
+    2 problems found.
+
+    """
+  expect_run(source, "story.py", CommandResult { exit_code: 1, stdout })
+}
+
+test "the way in is shown at the limit too" with scenarios {
+  source = """
+    def start():
+        choice("Jump in the well", well)
+        choice("Walk", lane)
+
+    def lane():
+        choice("Walk on", inn)
+
+    def inn():
+        choice("Open the trapdoor", tunnel)
+        choice("Walk on", hill)
+
+    def hill():
+        choice("Go home", home)
+
+    def well():
+        choice("Crawl", tunnel)
+
+    def tunnel():
+        choice("Crawl back", well)
+
+    def home():
+        ending("Home")
+    """
+  stdout = """
+    Exploration stopped at the limit of 6 combinations of scene and flags.
+
+    Endless loops:
+      well (line 15)
+        start: choose "Jump in the well" (line 2)
+        well: goes round forever from here, arriving with no flags
+      tunnel (line 18)
+        start: choose "Walk" (line 3)
+        lane: choose "Walk on" (line 6)
+        inn: choose "Open the trapdoor" (line 9)
+        tunnel: goes round forever from here, arriving with no flags
+
+    Undecided scenes:
+      home (line 21)
+
+    Undecided endings:
+      "Home" in home (line 22)
+
+    2 problems found so far. Raise --limit to explore the rest.
+
+    """
+  expect_run(source, "--limit 6 story.py", CommandResult { exit_code: 1, stdout })
+}
+
+test "a reader who's trapped from the beginning has no moves to make" with scenarios {
+  source = """
+    def start():
+        choice("Pace", corridor)
+
+    def corridor():
+        goto(start)
+    """
+  stdout = """
+    Exploration finished after 2 combinations of scene and flags.
+
+    Endless loops:
+      start (line 1)
+        start: goes round forever from here, arriving with no flags
+
+    1 problem found.
+
+    """
+  expect_run(source, "story.py", CommandResult { exit_code: 1, stdout })
+}
+
 test "a limit below 1 is refused" with scenarios {
   scenarios.run(main, autostart: false, files: [("story.py", two_scenes)], () => {
     result = run_command("story.py --limit 0")

@@ -71,6 +71,29 @@ def play_everything(story):
     return turns
 
 
+def trapped_positions(turns, limit):
+    explored = set(list(turns)[:limit])
+    can_leave = {position for position in turns if position not in explored or not turns[position].moves}
+    while more := {at for at in explored - can_leave if any(to in can_leave for _, to in turns[at].moves)}:
+        can_leave |= more
+    return explored - can_leave
+
+
+def ways_in(turns, trapped):
+    """Returns each scene's best route that's trapped only at its last move, as the place of each move in its menu."""
+    best, seen, routes = {}, set(), [([], next(iter(turns)))]
+    while routes:
+        longer = []
+        for route, position in sorted(routes):
+            if position in trapped:
+                best.setdefault(position[0], route)
+            elif position not in seen:
+                seen.add(position)
+                longer += [(route + [place], to) for place, (_, to) in enumerate(turns[position].moves)]
+        routes = longer
+    return best
+
+
 def expected_sections(story, turns, limit):
     """Returns the entries under each heading. Each has the positions where its route may end, nearest first."""
     explored = dict(list(turns.items())[:limit])
@@ -81,10 +104,8 @@ def expected_sections(story, turns, limit):
     def text_entry(texts, line):
         return f"{quoted(texts[line][0])} in {texts[line][1]} (line {line})"
 
-    can_leave = {position for position in turns if position not in explored or not turns[position].moves}
-    while more := {at for at in explored.keys() - can_leave if any(to in can_leave for _, to in turns[at].moves)}:
-        can_leave |= more
-    entered = {next(iter(turns))} | {to for position in can_leave & set(explored) for _, to in turns[position].moves}
+    trapped = trapped_positions(turns, limit)
+    entered = {next(iter(turns))} | {to for position in explored.keys() - trapped for _, to in turns[position].moves}
 
     sections = {heading: {} for heading in FATES}
     for position, turn in explored.items():
@@ -92,7 +113,7 @@ def expected_sections(story, turns, limit):
             sections["Endings found"].setdefault(text_entry(story.endings, turn.ending), []).append(position)
         elif not turn.moves and position[0] in story.scenes:
             sections["Dead ends"].setdefault(scene_entry(position[0]), []).append(position)
-        elif position in entered and position not in can_leave:
+        elif position in entered and position in trapped:
             sections["Endless loops"].setdefault(scene_entry(position[0]), []).append(position)
 
     offered = {line for turn in explored.values() for line in turn.choices}
@@ -130,14 +151,16 @@ def parse_sections(blocks):
 
 
 def follow(turns, route, fate):
-    """Returns where a printed route leads. A step that isn't on offer raises KeyError."""
-    position = next(iter(turns))
+    """Returns the positions on a printed route, and the place of each move in its menu."""
+    positions, places = [next(iter(turns))], []
     for step in route[:-1]:
-        position = {f"{position[0]}: {text}": to for text, to in turns[position].moves}[step]
-    scene, flags = position
+        moves = turns[positions[-1]].moves
+        places.append([f"{positions[-1][0]}: {text}" for text, _ in moves].index(step))
+        positions.append(moves[places[-1]][1])
+    scene, flags = positions[-1]
     arrival = "" if fate == "the end" else f", arriving with {', '.join(flags) or 'no flags'}"
     assert route[-1] == f"{scene}: {fate}{arrival}"
-    return position
+    return positions, places
 
 
 def counted(count, noun):
@@ -151,16 +174,21 @@ def check(story, turns, limit):
     assert run.stderr == "", run.stderr
     extent, *blocks, summary = run.stdout.split("\n\n")
     sections, expected = parse_sections(blocks), expected_sections(story, turns, limit)
+    trapped = trapped_positions(turns, limit)
 
     assert sections.keys() == expected.keys(), (list(sections), list(expected))
     for heading, entries in sections.items():
         assert entries.keys() == expected[heading].keys(), (heading, entries.keys() ^ expected[heading].keys())
         for entry, route in entries.items():
-            if heading in FATES:
-                nearest = expected[heading][entry][0]
-                assert follow(turns, route, FATES[heading]) == nearest and len(route) == turns[nearest].distance + 1
-            else:
+            if heading not in FATES:
                 assert route == []
+                continue
+            (*before, end), places = follow(turns, route, FATES[heading])
+            if heading == "Endless loops":
+                assert end in expected[heading][entry] and trapped.isdisjoint(before), entry
+                assert places == ways_in(turns, trapped)[end[0]], entry
+            else:
+                assert end == expected[heading][entry][0] and len(before) == turns[end].distance, entry
 
     problems = problems_in(expected)
     total = counted(len(problems), "problem") if problems else "No problems"
