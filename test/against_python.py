@@ -12,12 +12,17 @@ import sys
 from collections import Counter, namedtuple
 
 import spelling_model
-from drawn_story import START, DrawnStory
+from drawn_story import START, DrawnMaze, DrawnStory
 
 IMPOSSIBLE = ["Unreachable scenes", "Choices that can never be offered", "Endings that can never be reached"]
 UNDECIDED = ["Undecided scenes", "Undecided choices", "Undecided endings"]
 MISSING, MISSPELLED = "Missing scenes", "Flags that look misspelled"
 FATES = {"Endings found": "the end", "Dead ends": "no way on", "Endless loops": "goes round forever from here"}
+
+# Kinds of route into an endless loop that the stories have to try.
+LONG_WAY_IN = "a way in that's longer than a route through the trap"
+LONG_WAY_IN_AT_LIMIT = "such a way in, at the limit"
+OTHER_FLAGS = "a way in that ends with other flags than the scene's nearest trap"
 
 # A move is the line that's printed for it, and the position that it leads to. `distance` is the
 # fewest moves from the start.
@@ -174,7 +179,7 @@ def check(story, turns, limit):
     assert run.stderr == "", run.stderr
     extent, *blocks, summary = run.stdout.split("\n\n")
     sections, expected = parse_sections(blocks), expected_sections(story, turns, limit)
-    trapped = trapped_positions(turns, limit)
+    trapped, tried = trapped_positions(turns, limit), set()
 
     assert sections.keys() == expected.keys(), (list(sections), list(expected))
     for heading, entries in sections.items():
@@ -187,6 +192,10 @@ def check(story, turns, limit):
             if heading == "Endless loops":
                 assert end in expected[heading][entry] and trapped.isdisjoint(before), entry
                 assert places == ways_in(turns, trapped)[end[0]], entry
+                if len(before) > turns[end].distance:
+                    tried.add(LONG_WAY_IN if len(turns) <= limit else LONG_WAY_IN_AT_LIMIT)
+                if end != expected[heading][entry][0]:
+                    tried.add(OTHER_FLAGS)
             else:
                 assert end == expected[heading][entry][0] and len(before) == turns[end].distance, entry
 
@@ -202,7 +211,7 @@ def check(story, turns, limit):
         assert run.returncode == (1 if problems else 3)
 
     complaints = re.findall(r"\) (is [a-z ]+(?:, and looks like)?)", run.stdout)
-    return {*sections, *complaints, f"exit code {run.returncode}"}
+    return {*tried, *sections, *complaints, f"exit code {run.returncode}"}
 
 
 def draw(seed):
@@ -218,23 +227,38 @@ def draw(seed):
         return story, turns, [len(turns), rng.randint(1, len(turns))]
 
 
+def draw_maze(seed):
+    """Few stories have a loop with two ways in. So this draws until the way in isn't the nearest route to some trap."""
+    rng = random.Random(seed)
+    while True:
+        story = DrawnMaze(rng)
+        turns = play_everything(story)
+        limit = rng.randint(1, len(turns)) if seed % 2 else len(turns)
+        trapped = trapped_positions(turns, limit)
+        for ends in expected_sections(story, turns, limit).get("Endless loops", {}).values():
+            if len(ways_in(turns, trapped)[ends[0][0]]) > turns[ends[0]].distance:
+                return story, turns, [limit]
+
+
 def main(story_count):
     tried = Counter()
-    for seed in range(story_count):
-        story, turns, limits = draw(seed)
+    draws = [(draw, seed) for seed in range(story_count)] + [(draw_maze, seed) for seed in range(story_count // 4)]
+    for draw_one, seed in draws:
+        story, turns, limits = draw_one(seed)
         with open("story.py", "w", encoding="utf-8") as file:
             file.write("\n".join(story.lines))
         for limit in limits:
             try:
                 tried.update(check(story, turns, limit))
             except Exception:
-                print(f"seed {seed}, limit {limit}:", *story.lines, sep="\n")
+                print(f"{draw_one.__name__}, seed {seed}, limit {limit}:", *story.lines, sep="\n")
                 raise
 
     misuses = ["is set but never tested", "is tested but never set", "is named but never written"]
     wanted = [*FATES, *IMPOSSIBLE, *UNDECIDED, MISSING, MISSPELLED, *misuses]
     wanted += [f"{complaint}, and looks like" for complaint in [*misuses, "is both set and tested"]]
     wanted += [f"exit code {code}" for code in [0, 1, 3]]
+    wanted += [LONG_WAY_IN, LONG_WAY_IN_AT_LIMIT, OTHER_FLAGS]
     assert set(tried) == set(wanted), f"the stories didn't try every kind of finding: {set(tried) ^ set(wanted)}"
 
 

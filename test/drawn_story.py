@@ -19,12 +19,7 @@ TEXTS = ["Go", "Go", "Wait", "", 'Say "no"', "a\\b", "Été ☃", "{x}: (line 1)
 class DrawnStory:
     def __init__(self, rng, is_careful):
         """A careful story is short, and has no slips in its names, so it may have no problems at all."""
-        self.rng, self.lines = rng, []
-        self.scenes, self.named = {}, {}  # The line that writes each scene, and the first that names it.
-        self.choices, self.endings = {}, {}  # The text and the scene, by line.
-        self.flags = {}  # Each one's starting value or None, in the order that they first appear.
-        self.set_on, self.tested_on = defaultdict(list), defaultdict(list)
-
+        self.begin(rng)
         if is_careful:
             self.cast = [rng.choice(row) for row in rng.sample(FLAG_NAMES, 2)]
             written = self.targets = [START] + rng.sample(SCENE_NAMES, rng.randint(1, 2))
@@ -43,6 +38,13 @@ class DrawnStory:
         for write, name in rng.sample(parts, len(parts)):
             write(name)
 
+    def begin(self, rng):
+        self.rng, self.lines = rng, []
+        self.scenes, self.named = {}, {}  # The line that writes each scene, and the first that names it.
+        self.choices, self.endings = {}, {}  # The text and the scene, by line.
+        self.flags = {}  # Each one's starting value or None, in the order that they first appear.
+        self.set_on, self.tested_on = defaultdict(list), defaultdict(list)
+
     @property
     def line(self):
         """The number of the line that's being written."""
@@ -52,9 +54,12 @@ class DrawnStory:
         self.flags[flag] = self.rng.random() < 0.5
         self.lines.append(f"{flag} = {self.flags[flag]}")
 
-    def scene(self, name):
+    def heading(self, name):
         self.scenes[name] = self.line
         self.lines += [f"def {name}():", f"  global {', '.join(self.cast)}"]
+
+    def scene(self, name):
+        self.heading(name)
         self.block(name, 1)
 
     def block(self, scene, depth):
@@ -105,3 +110,22 @@ class DrawnStory:
         name = self.rng.choice(self.targets)
         self.named.setdefault(name, self.line)
         return name
+
+
+class DrawnMaze(DrawnStory):
+    """A story with a cellar that readers can fall into from many scenes, and can seldom leave."""
+
+    def __init__(self, rng):
+        self.begin(rng)
+        self.cast = [rng.choice(row) for row in rng.sample(FLAG_NAMES, 2)]
+        names = rng.sample(SCENE_NAMES, rng.randint(5, 8))
+        cellar, upstairs = names[:3], [START] + names[3:]
+        for name in rng.sample([START] + names, len(names) + 1):
+            self.targets = cellar if name in cellar else upstairs * 2 + cellar
+            self.heading(name)
+            if name == upstairs[-1] or rng.random() < 0.1:
+                self.lines.append(f"  if {self.condition(1)}: {self.statement(name, 'ending')}")
+            if name != START and rng.random() < 0.3:
+                self.lines.append(f"  if {self.condition(1)}: {self.statement(name, 'goto')}")
+            for _ in range(rng.randint(1, 2) if name in cellar else rng.randint(2, 4)):
+                self.lines.append("  " + self.statement(name, "choice"))

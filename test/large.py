@@ -1,5 +1,5 @@
 #!/usr/bin/env python3
-"""Runs the program on a story that reaches the default limit, and on a very long one."""
+"""Runs the program on a story that reaches the default limit, a very long one, and one with many traps."""
 import os
 import subprocess
 
@@ -30,3 +30,11 @@ for page in range(20_000):
 code, report = proofread(lines)
 assert code == 0, code
 assert report.count('choose "Turn the page"') == 20_000
+
+# One scene has 20,000 ways into the same loop, and each of them is shown.
+lines = ["def home(): ending('Home')", "def start():", '  choice("Go home", home)']
+lines += [f'  choice("Fall", pit{pit})' for pit in range(20_000)]
+lines += [f"def pit{pit}(): goto(pit{(pit + 1) % 20_000})" for pit in range(20_000)]
+code, report = proofread(lines)
+assert code == 1, code
+assert report.count('choose "Fall"') == 20_000 and "jumps to" not in report
