@@ -5,7 +5,7 @@ Reads a branching story that's written as Python functions, without running it. 
     tmp/main examples/lighthouse.py              # prints examples/lighthouse.txt
     tmp/main --limit 5 examples/lighthouse.py    # stops early, and lists what's undecided
 
-Keep the folder main.foreign beside the program. It explores at most 1,000,000 combinations of scene and flags, unless you give another `--limit`. That many take several seconds and a few hundred megabytes if a scene offers up to about 30 choices. With 100 they can take a gigabyte, and with 300 a minute. Each route is printed in full, so a long story with many endings has a very long report.
+Keep the folder main.foreign beside the program. It explores at most 1,000,000 combinations of scene and flags, unless you give another `--limit`. That many take several seconds and a few hundred megabytes if a scene offers up to about 30 choices. With 100 they can take a gigabyte, and with 300 a minute. Each route is printed in full, so a long story with many endings, or many ways into a loop, has a very long report.
 
 | Exit code | Meaning |
 |-|-|
@@ -51,7 +51,8 @@ To hold a place for a scene that's still to be written, give it the body `...`. 
 
 ## What's proved
 These hold for every story, as it was extracted. src/rules.stet says what a story means, and src/soundness.stet what it takes for nothing to be wrong with one. The claims are on `examine` in src/findings.stet, and in src/soundness.stet, src/names.stet and src/main.stet.
-- **Routes.** Every route begins at the start, takes only choices whose conditions are met, and arrives at its ending, dead end or endless loop. No shorter route gets to that ending or dead end, or to a place in that scene where a reader is found to become trapped.
+- **Routes.** Every route begins at the start, takes only choices whose conditions are met, and arrives at its ending, dead end or endless loop. No shorter route gets to that ending or dead end.
+- **The way into a loop.** The route to an endless loop traps a reader at its last move and not before, and no shorter route does that on arriving at that scene. It has no moves just when the reader is trapped from the beginning. At the limit, "trapped" means in a part of the story that was all explored and has no way out. Which of several equally short routes is printed is only tested.
 - **Unreachable scenes.** A scene is called unreachable only if exploration finished and no route of any length gets there, and then every such scene that's written is listed. The same goes for choices and endings.
 - **The limit.** Exploration stops early just when readers can reach more combinations than the limit allows. The number explored is then the limit, and otherwise it's the number that they can reach. If it stops, exactly the written scenes, choices and endings not yet seen are undecided.
 - **Endings and dead ends.** Each one that was seen is listed, once. If exploration finished, that's every one that a reader can reach.
@@ -64,11 +65,13 @@ The proofs begin with the story that Python hands over, and end with the finding
 
 ## What's only tested
 - Extracting the story in Python, which includes noting where each flag is set and tested, and putting the findings into words. test/against_python.py has Python really run random stories, compares that with every line of the reports, and follows each printed route.
+- That of equally short ways into an endless loop, the one with the earlier choices is printed. The same script compares this with a slow model, on stories that are drawn to have loops with several ways in.
+- That `...` is read just as `pass` is.
 - Which names look alike: the "looks like" in a report, and suspecting a flag that's both set and tested. The same script compares these with a slow model.
 - That the story is never run, and that a line that isn't understood is refused with its number.
 - The number of problems found so far, if the limit was reached.
 - Reading the command line. A wrong one exits with 2, and `--help` with 0.
-- That a million combinations with about 30 choices each, or 20,000 scenes with one ending, are explored in good time (test/large.py).
+- That a million combinations with about 30 choices each, 20,000 scenes with one ending, or 20,000 ways into one loop are explored in good time (test/large.py).
 
 ## What's checked at run time
 - Python runs in a sandbox, with no access to your files or the network.

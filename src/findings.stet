@@ -1,13 +1,13 @@
 // Everything that the proofreader has to say about a story, before it's put into words.
 import ./loops {
   entrances_are_points_of_no_return, every_trap_is_entered, is_entrance, is_shortest_way_in,
-  shows_a_trap,
+  shows_a_trap, way_in_traps_soonest,
 }
 import ./names { MissingScene, SuspectFlag }
 import ./play { Move, Position, opening }
 import ./rules {
   Route, destination, is_free_of_traps, is_impossible, is_point_of_no_return, is_route_to,
-  is_shortest_route_to, is_trapped, is_written, reaches_at_least,
+  is_shortest_route_to, is_trapped, is_written, reaches_at_least, traps_soonest,
 }
 import ./search { Limit, Search, counts_exactly, explore }
 import ./story { Story }
@@ -80,6 +80,13 @@ pub fn examine(story: Story, limit: Limit) -> Findings {
     }
   }
 
+  // The harm: a route is trapped before its last move, so the writers mend the wrong choice.
+  claim if result.is_finished {
+    every found in result.endless_loops {
+      traps_soonest(story, opening(story), found.route, found.number)
+    }
+  }
+
   // The harm: a reader goes round forever, and the writers aren't told.
   claim if result.is_finished {
     result.endless_loops.is_empty() == is_free_of_traps(story, opening(story))
@@ -144,6 +151,13 @@ pub fn examine(story: Story, limit: Limit) -> Findings {
   }
 
   endless_loops = endless_loops_found(survey.search)
+  prove every found in endless_loops {
+    if survey.search.is_finished {
+      traps_soonest(story, opening(story), found.route, found.number)
+    }
+  } by {
+    way_in_traps_soonest(survey.search, found.route, found.number)
+  }
 
   // Any one loop shows that the story has a trap. Without this step, the proof needs a long search.
   prove endless_loops.is_empty() or not is_free_of_traps(story, opening(story)) by {
@@ -273,8 +287,13 @@ fn endless_loops_found(search: Search) -> List<Reached> {
   claim lists_the_entrances(search, result)
   claim every each in result { each.number < search.story.scenes.size }
 
+  routes = loops.ways_in(search)
   var found = List<Reached>()
-  for number, way_in in loops.ways_in(search) {
+  for number, way_in in routes {
+    invariant found.all_distinct(each => each.number)
+    invariant every each in found { each.number < number and routes[each.number] == each.route }
+    invariant every scene in 0..number { routes[scene] is none or is_listed(found, scene) }
+
     if way_in is some(route) { found.push(Reached { number, route }) }
   }
 

@@ -3,8 +3,8 @@ part proofs/loops
 
 import ./play { Move, Position, moves_from }
 import ./rules {
-  Route, destination, has_move, is_free_of_traps, is_point_of_no_return, is_reachable, is_route,
-  is_trapped, leads, position_after, stops,
+  Route, connects, destination, has_move, is_free_of_traps, is_point_of_no_return, is_reachable,
+  is_route, is_trapped, leads, position_after, stops, traps_on_arrival, traps_soonest,
 }
 import ./search { Search, found_is_reachable, one_move_on, reachable_is_found, shows_reachable }
 import ./story { Story }
@@ -47,18 +47,21 @@ pub spec fn is_shortest_way_in(search: Search, route: [Move], scene: Int) -> Boo
   }
 }
 
-// Returns, for each scene, a shortest route that traps a reader on arriving there, if any does.
-// Positions are numbered in the order of their routes, by length and then by choices, so the first
-// such move from the first position that has one settles a tie as well.
-pub fn ways_in(search: Search) -> List<List<Move>?> {
-  claim result.size == search.story.scenes.size
-  claim every scene, way_in in result {
+spec fn are_shortest_ways_in(search: Search, routes: [List<Move>?]) -> Bool {
+  every scene, way_in in routes {
     if way_in is some(route) {
       is_shortest_way_in(search, route, scene)
         and is_entrance(search, destination(search.start, route))
     }
   }
+}
 
+// Returns, for each scene, a shortest route that traps a reader on arriving there, if any does.
+// Positions are numbered in the order of their routes, by length and then by choices, so the first
+// such move from the first position that has one settles a tie as well.
+pub fn ways_in(search: Search) -> List<List<Move>?> {
+  claim result.size == search.story.scenes.size
+  claim are_shortest_ways_in(search, result)
   claim every at in 0..search.positions.size {
     if is_entrance(search, search.positions.key_at(at)) {
       result.get(search.positions.key_at(at).scene) is some(some(_))
@@ -72,12 +75,35 @@ pub fn ways_in(search: Search) -> List<List<Move>?> {
   if not can_leave[0] { routes[search.start.scene] = [] }
 
   // One position can be the brink for thousands of scenes, so its moves are only listed once.
-  for from in Set.of(brinks.filter_map(brink => brink)) {
-    for move in moves_from(search.story, search.positions.key_at(from)) {
+  distinct_brinks = Set.of(brinks.filter_map(brink => brink))
+  for from in distinct_brinks {
+    invariant are_shortest_ways_in(search, routes)
+    invariant can_leave[0] or routes[search.start.scene] is not none
+    invariant every scene, brink in brinks {
+      if brink is some(number) and not _rest.has(number) { routes[scene] is not none }
+    }
+
+    moves = moves_from(search.story, search.positions.key_at(from))
+    spec earlier_routes = routes
+    for done, move in moves {
+      invariant are_shortest_ways_in(search, routes)
+      invariant every scene, way_in in earlier_routes {
+        way_in is none or routes[scene] is not none
+      }
+
+      invariant every earlier in moves[..done] {
+        if is_shut_in(search, earlier.to) and brinks.get(earlier.to.scene) == some(some(from)) {
+          routes[earlier.to.scene] is not none
+        }
+      }
+
+      proof shut_in_was_found(search, move.to)
       to = search.positions.position(move.to) else continue
       scene = move.to.scene
       if not can_leave[to] and brinks[scene] == from and routes[scene] is none {
-        routes[scene] = search.route_to(from) + [move]
+        route = search.route_to(from)
+        proof first_brink_is_nearest(search, from, route, move)
+        routes[scene] = route + [move]
       }
     }
   }
@@ -231,13 +257,56 @@ spec fn are_marked_rightly(search: Search, marks: [Bool], waiting: [Size]) -> Bo
     }
 }
 
+// Whether the move between the positions with these numbers is one that shuts a reader in.
+spec fn is_fall(search: Search, from: Int, to: Int) -> Bool {
+  is_edge(search, from, to)
+    and not is_shut_in(search, search.positions.key_at(from))
+    and is_shut_in(search, search.positions.key_at(to))
+}
+
+// Whether each scene has the first position with a fall into it, going by the falls to the first
+// `count` positions.
+spec fn are_first_brinks(search: Search, brinks: [Size?], count: Int) -> Bool {
+  (every scene, brink in brinks {
+    if brink is some(from) {
+      any to in 0..search.positions.size {
+        is_fall(search, from, to) and search.positions.key_at(to).scene == scene
+      }
+    }
+  })
+    and every to in 0..count {
+      every from in 0..search.positions.size {
+        if is_fall(search, from, to) {
+          brinks.get(search.positions.key_at(to).scene) is some(some(first)) and first <= from
+        }
+      }
+    }
+}
+
 // Returns, for each scene, the first position from which one move traps a reader in that scene.
 fn Graph.first_brinks(self, can_leave: [Bool]) -> List<Size?> {
+  proved require can_leave.size == @search.positions.size
+  proved require every at, is_open in can_leave {
+    is_open == not is_shut_in(@search, @search.positions.key_at(at))
+  }
+
+  claim result.size == @search.story.scenes.size
+  claim are_first_brinks(@search, result, @search.positions.size)
+
   var brinks: List<Size?> = @search.story.scenes.map(_ => none)
   for at, sources in @sources {
+    invariant are_first_brinks(@search, brinks, at)
+
     if can_leave[at] { continue }
     scene = @search.positions.key_at(at).scene
-    for from in sources {
+    for done, from in sources {
+      invariant are_first_brinks(@search, brinks, at)
+      invariant every earlier in 0..done {
+        if can_leave[sources[earlier]] {
+          brinks.get(scene) is some(some(first)) and first <= sources[earlier]
+        }
+      }
+
       if can_leave[from] { brinks[scene] = min(from, brinks[scene] else from) }
     }
   }

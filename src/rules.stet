@@ -184,6 +184,21 @@ pub spec fn is_point_of_no_return(story: Story, start: Position, position: Posit
     })
 }
 
+// Whether a reader can follow this route to this scene, and is trapped at its end but not before.
+pub spec fn traps_on_arrival(story: Story, start: Position, route: [Move], scene: Int) -> Bool {
+  is_route(story, start, route)
+    and destination(start, route).scene == scene
+    and is_trapped(story, destination(start, route))
+    and every count in 0..route.size { not is_trapped(story, position_after(start, route, count)) }
+}
+
+// Whether this route traps a reader on arriving at this scene, and no shorter one does.
+pub spec fn traps_soonest(story: Story, start: Position, route: [Move], scene: Int) -> Bool {
+  traps_on_arrival(story, start, route, scene) and every other: Route {
+    if traps_on_arrival(story, start, other.moves, scene) { other.moves.size >= route.size }
+  }
+}
+
 // Whether no reader is ever trapped.
 pub spec fn is_free_of_traps(story: Story, start: Position) -> Bool {
   every route: Route {

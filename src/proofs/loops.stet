@@ -9,6 +9,12 @@ proof fn follow(search: Search, position: Position, route: Route) {
   claim not stops(search.story, destination(position, route.moves))
 }
 
+proof fn shut_in_was_found(search: Search, position: Position) {
+  claim if is_shut_in(search, position) { search.positions.has(position) }
+
+  if is_shut_in(search, position) { follow(search, position, Route { moves: [] }) }
+}
+
 proof fn stays_shut_in(search: Search, from: Position, to: Position) {
   require has_move(search.story, from, to)
   claim if is_shut_in(search, from) { is_shut_in(search, to) }
@@ -85,6 +91,53 @@ proof fn stays_unmarked(search: Search, marks: [Bool], at: Int, route: [Move]) {
   prove search.positions.position(last.to) is some(to) and is_edge(search, from, to)
 }
 
+// A shorter way in would make its last move from an earlier position.
+proof fn first_brink_is_nearest(search: Search, from: Int, route: [Move], last: Move) {
+  require 0 <= from < search.positions.size
+  require connects(search.story, search.start, route, search.positions.key_at(from))
+  require search.shorter_routes_end_before(route.size, from)
+  require leads(search.story, search.positions.key_at(from), last.choice, last.to)
+  require not is_shut_in(search, search.positions.key_at(from)) and is_shut_in(search, last.to)
+  require every earlier in 0..from {
+    every to in 0..search.positions.size {
+      if is_fall(search, earlier, to) { search.positions.key_at(to).scene != last.to.scene }
+    }
+  }
+
+  claim is_shortest_way_in(search, route + [last], last.to.scene)
+  claim is_entrance(search, last.to)
+
+  prove every other: Route {
+    if is_way_in(search, other.moves, last.to.scene) { other.moves.size > route.size }
+  } by {
+    if other.moves.last() is some(move) {
+      before = Route { moves: other.moves[..other.moves.size - 1] }
+      prove is_route(search.story, search.start, before.moves)
+      prove leads(search.story, destination(search.start, before.moves), move.choice, move.to)
+      prove has_move(search.story, destination(search.start, before.moves), move.to)
+      follow(search, move.to, Route { moves: [] })
+      prove if search.positions.position(destination(search.start, before.moves)) is some(brink) {
+        search.positions.position(move.to) is some(to) and is_fall(search, brink, to)
+      }
+    } else {
+      is_never_freed(search, route, 0)
+    }
+  }
+}
+
+// A reader who's shut in partway along a route is still shut in at its end.
+proof fn is_never_freed(search: Search, route: [Move], count: Int) {
+  require is_route(search.story, search.start, route) and 0 <= count <= route.size
+  decreases route.size - count
+  claim if is_shut_in(search, position_after(search.start, route, count)) {
+    is_shut_in(search, destination(search.start, route))
+  }
+
+  if count == route.size { return }
+  stays_shut_in(search, position_after(search.start, route, count), route[count].to)
+  is_never_freed(search, route, count + 1)
+}
+
 pub proof fn entrances_are_points_of_no_return(search: Search) {
   claim every position: Position {
     if is_entrance(search, position) {
@@ -120,14 +173,7 @@ pub proof fn entrances_are_points_of_no_return(search: Search) {
     }
   } by {
     reachable_is_found(search, position)
-    prove every route: Route {
-      if is_route(search.story, position, route.moves) {
-        search.positions.has(destination(position, route.moves))
-      }
-    } by {
-      stays_reachable(search, position, route.moves)
-      reachable_is_found(search, destination(position, route.moves))
-    }
+    shut_in_is_trapped(search, position)
   }
 
   prove every from: Position, choice: Size?, to: Position {
@@ -136,6 +182,56 @@ pub proof fn entrances_are_points_of_no_return(search: Search) {
     }
   } by {
     one_move_on(search.story, search.start, from, Move { choice, to })
+  }
+}
+
+pub proof fn way_in_traps_soonest(search: Search, route: [Move], scene: Int) {
+  require search.is_finished and is_shortest_way_in(search, route, scene)
+  claim traps_soonest(search.story, search.start, route, scene)
+
+  way_in_is_where_trapped(search, route, scene)
+  prove every other: Route {
+    if traps_on_arrival(search.story, search.start, other.moves, scene) {
+      other.moves.size >= route.size
+    }
+  } by {
+    way_in_is_where_trapped(search, other.moves, scene)
+  }
+}
+
+proof fn way_in_is_where_trapped(search: Search, route: [Move], scene: Int) {
+  require search.is_finished and is_route(search.story, search.start, route)
+  claim is_way_in(search, route, scene)
+    == traps_on_arrival(search.story, search.start, route, scene)
+
+  prove every count in 0..=route.size {
+    is_shut_in(search, position_after(search.start, route, count))
+      == is_trapped(search.story, position_after(search.start, route, count))
+  } by {
+    shows_reachable(search.story, search.start, Route { moves: route[..count] })
+    shut_in_is_trapped(search, position_after(search.start, route, count))
+  }
+
+  prove every count in 0..route.size {
+    if is_shut_in(search, position_after(search.start, route, count)) {
+      is_shut_in(search, position_after(search.start, route, route.size - 1))
+    }
+  } by {
+    is_never_freed(search, route[..route.size - 1], count)
+  }
+}
+
+proof fn shut_in_is_trapped(search: Search, position: Position) {
+  require search.is_finished and is_reachable(search.story, search.start, position)
+  claim is_shut_in(search, position) == is_trapped(search.story, position)
+
+  prove every route: Route {
+    if is_route(search.story, position, route.moves) {
+      search.positions.has(destination(position, route.moves))
+    }
+  } by {
+    stays_reachable(search, position, route.moves)
+    reachable_is_found(search, destination(position, route.moves))
   }
 }
 
