@@ -290,7 +290,6 @@ fn endless_loops_found(search: Search) -> List<Reached> {
   routes = loops.ways_in(search)
   var found = List<Reached>()
   for number, way_in in routes {
-    invariant found.all_distinct(each => each.number)
     invariant every each in found { each.number < number and routes[each.number] == each.route }
     invariant every scene in 0..number { routes[scene] is none or is_listed(found, scene) }
 

@@ -295,8 +295,6 @@ fn Graph.first_brinks(self, can_leave: [Bool]) -> List<Size?> {
 
   var brinks: List<Size?> = @search.story.scenes.map(_ => none)
   for at, sources in @sources {
-    invariant are_first_brinks(@search, brinks, at)
-
     if can_leave[at] { continue }
     scene = @search.positions.key_at(at).scene
     for done, from in sources {

@@ -112,9 +112,6 @@ proof fn first_brink_is_nearest(search: Search, from: Int, route: [Move], last: 
   } by {
     if other.moves.last() is some(move) {
       before = Route { moves: other.moves[..other.moves.size - 1] }
-      prove is_route(search.story, search.start, before.moves)
-      prove leads(search.story, destination(search.start, before.moves), move.choice, move.to)
-      prove has_move(search.story, destination(search.start, before.moves), move.to)
       follow(search, move.to, Route { moves: [] })
       prove if search.positions.position(destination(search.start, before.moves)) is some(brink) {
         search.positions.position(move.to) is some(to) and is_fall(search, brink, to)
@@ -190,13 +187,6 @@ pub proof fn way_in_traps_soonest(search: Search, route: [Move], scene: Int) {
   claim traps_soonest(search.story, search.start, route, scene)
 
   way_in_is_where_trapped(search, route, scene)
-  prove every other: Route {
-    if traps_on_arrival(search.story, search.start, other.moves, scene) {
-      other.moves.size >= route.size
-    }
-  } by {
-    way_in_is_where_trapped(search, other.moves, scene)
-  }
 }
 
 proof fn way_in_is_where_trapped(search: Search, route: [Move], scene: Int) {
