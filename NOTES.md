@@ -13,10 +13,18 @@ None.
 7. Exit code 0 means that exploration finished and nothing is wrong. Every problem is counted, once.
 8. If I follow the route to an endless loop, its last move is the one that traps me, and no shorter route traps me on arriving at that scene. If I'm trapped from the beginning, it has no moves.
 9. A story gets the same report and exit code whether its empty parts are written `...` or `pass`.
+10. If exploration finishes, my report and exit code are just what they'd be if every flag counted and there were no limit, apart from the count in the first line.
+11. Adding an `if` that only picks prose never changes the number of combinations.
 
 ## Other rules
 - The "simple functions" of SPEC.md are written as README.md shows, and its "stranded" scenes are the unreachable ones.
-- The limit counts combinations of scene and flags, and nothing else, so it doesn't bound time or memory.
+- Two arrivals at a scene are one combination if they agree on every flag that matters there, as README.md defines it. Combinations are explored nearest first, and then by the earlier listed choice.
+- Only a written `else` stops a way from skipping an `if`. It can skip `if True:` or `elif True:`, and can take `if False:`.
+- `flag = condition` tests the flags in its condition even if nothing tests that flag later, or only prose does. It's never a line that does nothing, even as `lit = lit`.
+- The limit counts combinations, and nothing else, so it doesn't bound time or memory.
+- "Most combinations" comes before the other sections. It names the scene with the most explored combinations, or the first written of equals, and the flags that matter there and differ among them, in the order that "arriving with" uses. It's left out if exploration finished or no scene has more than one, and it isn't a problem.
+- "Arriving with" gives every flag that's true at the end of the printed route, whether it matters there or not.
+- For spelling, a test that only picks prose is still a test.
 - Every route is printed in full, so that a writer can follow it without looking elsewhere.
 - A dead end is a scene that a reader can arrive at with no choice, jump or ending. A scene is listed once, with a shortest route, however many combinations of flags get stuck there.
 - Endless loops have their own heading, apart from dead ends. A loop is named by each scene where a reader can become trapped. One that can lead to a dead end, a missing scene or an unexplored combination isn't a trap, and isn't reported.
