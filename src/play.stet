@@ -104,6 +104,7 @@ fn holds(condition: Condition, flags: Flags) -> Bool {
   claim result == is_met(condition, flags)
 
   match condition {
+    :otherwise => true
     :fixed(value) => value
     :flag(flag) => flags.get(flag)
     :negated(inner) => not holds(inner, flags)

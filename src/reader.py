@@ -139,7 +139,7 @@ class StoryReader:
 
     def arm(self, part):
         test, body = part
-        conditions = self.read_each([test], self.condition)
+        conditions = self.read_each([test], self.condition) if test else [Condition.otherwise]
         steps = self.read_each(body, self.step)
         return Arm(conditions[0], steps) if conditions else None
 
@@ -210,13 +210,16 @@ def heading_extras(function):
 
 
 def split_if(node):
-    """Lists the test and the body of each part of an if. Python nests each elif in the part before."""
+    """Lists the test and the body of each part of an if. An else has no test.
+
+    Python nests each elif in the part before.
+    """
     parts = [(node.test, node.body)]
     while len(node.orelse) == 1 and isinstance(node.orelse[0], ast.If):
         node = node.orelse[0]
         parts.append((node.test, node.body))
     if node.orelse:
-        parts.append((ast.Constant(True), node.orelse))
+        parts.append((None, node.orelse))
     return parts
 
 

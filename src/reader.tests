@@ -31,7 +31,7 @@ test "choices, flag changes and jumps are extracted" {
   arms: List<Arm> = [
     Arm { condition: first_test, steps: [:offer(0)] },
     Arm { condition: :flag(1), steps: [] },
-    Arm { condition: :fixed(true), steps: [:jump(2)] },
+    Arm { condition: :otherwise, steps: [:jump(2)] },
   ]
 
   steps: List<story.Step> = [:assign(1, :negated(:flag(0))), :branch(arms)]
@@ -48,6 +48,12 @@ test "choices, flag changes and jumps are extracted" {
   changes: List<Change> = [Change { flag: 0, value: false }]
   expect story.choices == [Choice { label: "Enter", scene: 1, line: 10, target: 0, changes }]
   expect story.endings == [Ending { title: "Home", scene: 0, line: 3 }]
+}
+
+test "an else is told from an elif that's always met" {
+  story = Reader.read("def start():\n  if lit: pass\n  elif True: pass\n  else: pass")
+  expect story.scenes[0].steps is [:branch(arms)]
+    and arms.map(arm => arm.condition) == [:flag(0), :fixed(true), :otherwise]
 }
 
 test "a line of a scene that isn't understood is pointed out" {

@@ -13,6 +13,7 @@ pub spec fn Reading.is_consistent(self) -> Bool { @departure is none or @offered
 
 pub spec fn is_met(condition: Condition, flags: Flags) -> Bool {
   match condition {
+    :otherwise => true
     :fixed(value) => value
     :flag(flag) => flags.is_true(flag)
     :negated(inner) => not is_met(inner, flags)

@@ -28,10 +28,12 @@ pub type Step =
   | jump(scene: Size)
   | end(ending: Size)
 
-// One part of an if, elif and else. The condition of an else is `:fixed(true)`.
+// One part of an if, elif and else. The condition of an else is `:otherwise`, which is always
+// met. It differs from `elif True` in which flags matter.
 pub data Arm { condition: Condition, steps: List<Step> }
 
 pub type Condition =
+  | otherwise
   | fixed(value: Bool)
   | flag(flag: Size)
   | negated(inner: Condition)
