@@ -22,6 +22,18 @@ pub fn Flags.set(edit self, flag: Size, value: Bool) {
   @words[flag / 64] = with_bit(@words[flag / 64], flag % 64, value)
 }
 
+// Returns the flags that are true in either.
+pub fn Flags.union(take self, other: Flags) -> Flags {
+  for at, word in other.words { @words[at] |= word }
+  self
+}
+
+// Returns the flags that are true in both.
+pub fn Flags.intersection(take self, other: Flags) -> Flags {
+  for at, edit word in @words { word &= other.words[at] }
+  self
+}
+
 type Bit = Int where 0 <= it < 64
 
 fn has_bit(word: u64, bit: Bit) -> Bool { (word >> bit) & 1 == 1 }
@@ -57,4 +69,19 @@ test "flags on both sides of a word's edge are kept apart" {
   for flag in 0..129 { expect flags.get(flag) == (flag == chosen) }
   flags.set(chosen, false)
   expect flags == Flags.all_false(129)
+}
+
+test "a union and an intersection go flag by flag" {
+  var one = Flags.all_false(129), other = Flags.all_false(129)
+  for flag in 0..129 {
+    one.set(flag, flag % 2 == 0)
+    other.set(flag, flag % 3 == 0)
+  }
+
+  either = one.union(other)
+  both = one.intersection(other)
+  for flag in 0..129 {
+    expect either.get(flag) == (flag % 2 == 0 or flag % 3 == 0)
+    expect both.get(flag) == (flag % 6 == 0)
+  }
 }
