@@ -34,6 +34,12 @@ pub fn Flags.intersection(take self, other: Flags) -> Flags {
   self
 }
 
+// Returns the flags that are true here, and not in the other.
+pub fn Flags.without(take self, other: Flags) -> Flags {
+  for at, edit word in @words { word &= ~other.words[at] }
+  self
+}
+
 type Bit = Int where 0 <= it < 64
 
 fn has_bit(word: u64, bit: Bit) -> Bool { (word >> bit) & 1 == 1 }
@@ -71,7 +77,7 @@ test "flags on both sides of a word's edge are kept apart" {
   expect flags == Flags.all_false(129)
 }
 
-test "a union and an intersection go flag by flag" {
+test "sets of flags are combined flag by flag" {
   var one = Flags.all_false(129), other = Flags.all_false(129)
   for flag in 0..129 {
     one.set(flag, flag % 2 == 0)
@@ -80,8 +86,10 @@ test "a union and an intersection go flag by flag" {
 
   either = one.union(other)
   both = one.intersection(other)
+  only_one = one.without(other)
   for flag in 0..129 {
     expect either.get(flag) == (flag % 2 == 0 or flag % 3 == 0)
     expect both.get(flag) == (flag % 6 == 0)
+    expect only_one.get(flag) == (flag % 6 is 2 | 4)
   }
 }

@@ -78,7 +78,7 @@ fn has_effect(steps: [Step]) -> Bool {
 fn tests_in(condition: Condition, blank: Flags) -> List<Way> {
   match condition {
     :otherwise | :fixed(_) => []
-    :flag(flag) => [Way { goal: :test(flag), set: blank }]
+    :flag(flag) => [Way { goal: :test(flag), set: copy blank }]
     :negated(inner) => tests_in(inner, blank)
     :all_of(parts) | :any_of(parts) => parts.flat_map(part => tests_in(part, blank))
   }
