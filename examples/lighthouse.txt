@@ -1,4 +1,4 @@
-Exploration finished after 13 combinations of scene and flags.
+Exploration finished after 12 combinations of scene and flags.
 
 Endings found:
   "The ships come home" in lamp_room (line 44)

@@ -96,7 +96,7 @@ pub fn examine(story: Story, limit: Limit) -> Findings {
   claim result.explored <= limit
   claim if result.is_finished { result.undecided.is_empty() } else { result.explored == limit }
 
-  // **The count is true,** and a search that has seen every position never says that it stopped.
+  // **The count is true,** and a search that has seen every combination never says that it stopped.
   claim reaches_at_least(story, opening(story), result.explored)
   claim result.is_finished == not reaches_at_least(story, opening(story), result.explored + 1)
 
@@ -235,10 +235,8 @@ spec fn lists_the_entrances(search: Search, list: [Reached]) -> Bool {
   list.all_distinct(found => found.number)
     and (every found in list { is_route_to_entrance(search, found.route, found.number) })
     and (every found in list { is_shortest_way_in(search, found.route, found.number) })
-    and every at in 0..search.positions.size {
-      if is_entrance(search, search.positions.key_at(at)) {
-        is_listed(list, search.positions.key_at(at).scene)
-      }
+    and every position: Position {
+      if is_entrance(search, position) { is_listed(list, position.scene) }
     }
 }
 

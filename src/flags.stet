@@ -52,6 +52,8 @@ fn with_bit(word: u64, bit: Bit, value: Bool) -> u64 {
   if value { word | (u64(1) << bit) } else { word & ~(u64(1) << bit) }
 }
 
+pub spec fn Flags.room(self) -> Int { 64 * @words.size }
+
 pub spec fn Flags.has_room_for(self, flag: Size) -> Bool { flag / 64 < @words.size }
 
 pub spec fn Flags.is_true(self, flag: Size) -> Bool {

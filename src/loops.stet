@@ -14,7 +14,7 @@ import ./story { Story }
 pub spec fn is_shut_in(search: Search, position: Position) -> Bool {
   every route: Route {
     if is_route(search.story, position, route.moves) {
-      search.positions.has(destination(position, route.moves))
+      search.has(destination(position, route.moves))
         and not stops(search.story, destination(position, route.moves))
     }
   }
@@ -24,9 +24,11 @@ pub spec fn is_shut_in(search: Search, position: Position) -> Bool {
 // weren't.
 pub spec fn is_entrance(search: Search, position: Position) -> Bool {
   is_shut_in(search, position)
-    and (position == search.start or any from in 0..search.positions.size {
-      not is_shut_in(search, search.positions.key_at(from))
-        and has_move(search.story, search.positions.key_at(from), position)
+    and (position == search.start or any from: Position {
+      is_reachable(search.story, search.start, from)
+        and search.has(from)
+        and not is_shut_in(search, from)
+        and has_move(search.story, from, position)
     })
 }
 
@@ -62,10 +64,8 @@ spec fn are_shortest_ways_in(search: Search, routes: [List<Move>?]) -> Bool {
 pub fn ways_in(search: Search) -> List<List<Move>?> {
   claim result.size == search.story.scenes.size
   claim are_shortest_ways_in(search, result)
-  claim every at in 0..search.positions.size {
-    if is_entrance(search, search.positions.key_at(at)) {
-      result.get(search.positions.key_at(at).scene) is some(some(_))
-    }
+  claim every position: Position {
+    if is_entrance(search, position) { result.get(position.scene) is some(some(_)) }
   }
 
   graph = Graph.of(search)
@@ -83,7 +83,7 @@ pub fn ways_in(search: Search) -> List<List<Move>?> {
       if brink is some(number) and not _rest.has(number) { routes[scene] is not none }
     }
 
-    moves = moves_from(search.story, search.positions.key_at(from))
+    moves = moves_from(search.story, search.positions[from])
     spec earlier_routes = routes
     for done, move in moves {
       invariant are_shortest_ways_in(search, routes)
@@ -98,7 +98,7 @@ pub fn ways_in(search: Search) -> List<List<Move>?> {
       }
 
       proof shut_in_was_found(search, move.to)
-      to = search.positions.position(move.to) else continue
+      to = search.look_up(move.to) else continue
       scene = move.to.scene
       if not can_leave[to] and brinks[scene] == from and routes[scene] is none {
         route = search.route_to(from)
@@ -131,9 +131,9 @@ spec fn are_sources(search: Search, sources: [List<Size>], count: Int) -> Bool {
 }
 
 spec fn is_edge(search: Search, from: Int, to: Int) -> Bool {
-  0 <= from < search.positions.size
-    and 0 <= to < search.positions.size
-    and has_move(search.story, search.positions.key_at(from), search.positions.key_at(to))
+  0 <= from < search.positions.size and 0 <= to < search.positions.size and any end: Position {
+    has_move(search.story, search.positions[from], end) and search.number(end) == to
+  }
 }
 
 spec fn are_exits(search: Search, exits: [Size], count: Int) -> Bool {
@@ -146,8 +146,8 @@ spec fn are_exits(search: Search, exits: [Size], count: Int) -> Bool {
 // since that may lead anywhere. A dead end counts as a stop, because it has a report of its own.
 spec fn is_exit(search: Search, at: Int) -> Bool {
   0 <= at < search.positions.size
-    and (stops(search.story, search.positions.key_at(at)) or any to: Position {
-      has_move(search.story, search.positions.key_at(at), to) and not search.positions.has(to)
+    and (stops(search.story, search.positions[at]) or any to: Position {
+      has_move(search.story, search.positions[at], to) and not search.has(to)
     })
 }
 
@@ -182,8 +182,8 @@ fn ways_on(search: Search, from: Size) -> (List<Int>, Bool) {
 
   claim result.1 == is_exit(search, from)
 
-  moves = moves_from(search.story, search.positions.key_at(from))
-  targets = moves.filter_map(move => search.positions.position(move.to))
+  moves = moves_from(search.story, search.positions[from])
+  targets = moves.filter_map(move => search.look_up(move.to))
   is_way_out = moves.is_empty() or targets.size < moves.size
   (targets, is_way_out)
 }
@@ -191,7 +191,7 @@ fn ways_on(search: Search, from: Size) -> (List<Int>, Bool) {
 fn Graph.leads_to_an_exit(self) -> List<Bool> {
   claim result.size == @search.positions.size
   claim every at, can_leave in result {
-    can_leave == not is_shut_in(@search, @search.positions.key_at(at))
+    can_leave == not is_shut_in(@search, @search.positions[at])
   }
 
   var can_leave = List.filled(@sources.size, false), waiting = copy @exits
@@ -205,7 +205,7 @@ fn Graph.leads_to_an_exit(self) -> List<Bool> {
     can_leave[at] = true
   }
 
-  prove every at in @exits { not is_shut_in(@search, @search.positions.key_at(at)) } by {
+  prove every at in @exits { not is_shut_in(@search, @search.positions[at]) } by {
     exit_is_open(@search, at)
   }
 
@@ -228,14 +228,14 @@ fn Graph.leads_to_an_exit(self) -> List<Bool> {
       invariant every earlier in 0..done { can_leave[@sources[at][earlier]] }
 
       if can_leave[source] { continue }
-      proof stays_shut_in(@search, @search.positions.key_at(source), @search.positions.key_at(at))
+      proof stays_shut_in(@search, @search.positions[source], @search.positions[at])
       can_leave[source] = true
       waiting.push(source)
     }
   }
 
   prove every at, is_marked in can_leave {
-    is_marked or is_shut_in(@search, @search.positions.key_at(at))
+    is_marked or is_shut_in(@search, @search.positions[at])
   } by {
     if not is_marked { unmarked_is_shut_in(@search, can_leave, at) }
   }
@@ -249,19 +249,15 @@ spec fn are_marked_rightly(search: Search, marks: [Bool], waiting: [Size]) -> Bo
   marks.size == search.positions.size
     and (every at in waiting { at < marks.size and marks[at] })
     and every at, is_marked in marks {
-      if is_marked {
-        not is_shut_in(search, search.positions.key_at(at))
-      } else {
-        not is_exit(search, at)
-      }
+      if is_marked { not is_shut_in(search, search.positions[at]) } else { not is_exit(search, at) }
     }
 }
 
 // Whether the move between the positions with these numbers is one that shuts a reader in.
 spec fn is_fall(search: Search, from: Int, to: Int) -> Bool {
   is_edge(search, from, to)
-    and not is_shut_in(search, search.positions.key_at(from))
-    and is_shut_in(search, search.positions.key_at(to))
+    and not is_shut_in(search, search.positions[from])
+    and is_shut_in(search, search.positions[to])
 }
 
 // Whether each scene has the first position with a fall into it, going by the falls to the first
@@ -270,14 +266,14 @@ spec fn are_first_brinks(search: Search, brinks: [Size?], count: Int) -> Bool {
   (every scene, brink in brinks {
     if brink is some(from) {
       any to in 0..search.positions.size {
-        is_fall(search, from, to) and search.positions.key_at(to).scene == scene
+        is_fall(search, from, to) and search.positions[to].scene == scene
       }
     }
   })
     and every to in 0..count {
       every from in 0..search.positions.size {
         if is_fall(search, from, to) {
-          brinks.get(search.positions.key_at(to).scene) is some(some(first)) and first <= from
+          brinks.get(search.positions[to].scene) is some(some(first)) and first <= from
         }
       }
     }
@@ -287,7 +283,7 @@ spec fn are_first_brinks(search: Search, brinks: [Size?], count: Int) -> Bool {
 fn Graph.first_brinks(self, can_leave: [Bool]) -> List<Size?> {
   proved require can_leave.size == @search.positions.size
   proved require every at, is_open in can_leave {
-    is_open == not is_shut_in(@search, @search.positions.key_at(at))
+    is_open == not is_shut_in(@search, @search.positions[at])
   }
 
   claim result.size == @search.story.scenes.size
@@ -296,7 +292,7 @@ fn Graph.first_brinks(self, can_leave: [Bool]) -> List<Size?> {
   var brinks: List<Size?> = @search.story.scenes.map(_ => none)
   for at, sources in @sources {
     if can_leave[at] { continue }
-    scene = @search.positions.key_at(at).scene
+    scene = @search.positions[at].scene
     for done, from in sources {
       invariant are_first_brinks(@search, brinks, at)
       invariant every earlier in 0..done {

@@ -48,6 +48,7 @@ test "a loop isn't a trap until all of it has been explored" {
   expect traps(locked_in, each(1..=5)).is_empty()
 }
 
+// Here and below, `lamp = lamp` makes the lamp matter, so that a scene has two different traps.
 test "a trap with two ways in is named by both, and a scene with two traps only once" {
   source = """
     def start():
@@ -56,7 +57,7 @@ test "a trap with two ways in is named by both, and a scene with two traps only 
       choice("Crawl", tunnel)
       choice("Leave", out)
     def pit(): goto(tunnel)
-    def tunnel(): goto(pit)
+    def tunnel(): lamp = lamp; goto(pit)
     def out(): ending("Out")
     """
   expect traps(source) == ["pit", "tunnel"]
@@ -76,7 +77,7 @@ test "a trap is reported at the limit, if all of it was explored" {
 test "a shorter way in wins, even if a longer one has earlier choices and a nearer trap" {
   source = """
     def tunnel(): goto(well)
-    def well(): goto(tunnel)
+    def well(): lamp = lamp; goto(tunnel)
     def start():
       choice("Well", well)
       choice("Long way", lane)
@@ -93,7 +94,7 @@ test "a shorter way in wins, even if a longer one has earlier choices and a near
 test "of two choices in one scene, the earlier wins, even if the later one's trap was found first" {
   source = """
     def tunnel(): goto(well)
-    def well(): goto(tunnel)
+    def well(): lamp = lamp; goto(tunnel)
     def start():
       choice("Well", well)
       choice("Inn", inn)
@@ -109,7 +110,7 @@ test "of two choices in one scene, the earlier wins, even if the later one's tra
 test "a tie is settled where the routes first differ, and not by their last choices" {
   source = """
     def tunnel(): goto(well)
-    def well(): goto(tunnel)
+    def well(): lamp = lamp; goto(tunnel)
     def mill():
       choice("Chute", tunnel)
       choice("Leave", out)

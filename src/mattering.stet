@@ -61,6 +61,7 @@ fn latest_first(story: Story, links_into: [List<Link>]) -> List<u32> {
     for link in links { edges.add(link.from) }
   })
 
+  // allow(slow-guard): it checks the scenes' numbers once.
   sources.reversed().postorder([Int(story.start)] + List.filled_by(links_into.size, scene => scene))
 }
 
@@ -68,7 +69,8 @@ fn Tracing.pass_back(edit self, scene: Size, links: [Link]) {
   if not @is_stale[scene] { return }
   @is_stale[scene] = false
   for link in links {
-    grown = @by_scene[scene].without(link.set).union(@by_scene[link.from])
+    passed = @by_scene[scene].without(link.set)
+    grown = passed.union(@by_scene[link.from])
     if grown == @by_scene[link.from] { continue }
     @by_scene[link.from] = grown
     @is_stale[link.from] = true

@@ -5,7 +5,7 @@ import ./rules {
 }
 import ./story { Arm, Change, Condition, Step, Story }
 
-// A combination of scene and flags. The flags are those that the reader arrives with.
+// A scene, and the flags that a reader arrives there with.
 pub data Position { scene: Size, flags: Flags }
 
 // A way to leave a scene without making a choice.

@@ -1,5 +1,6 @@
 // What a story means. Only claims use this module, and it shares no logic with the code that plays
 // a scene, so that each checks the other.
+import ./flag_rules { combination }
 import ./flags { Flags }
 import ./play { Departure, Move, Position }
 import ./story { Arm, Change, Condition, Step, Story }
@@ -112,11 +113,11 @@ pub spec fn is_reachable(story: Story, start: Position, position: Position) -> B
 }
 
 pub spec fn can_all_be_reached(story: Story, start: Position, places: Places) -> Bool {
-  places.positions.all_distinct(position => position)
+  places.positions.all_distinct(position => combination(story, position))
     and every position in places.positions { is_reachable(story, start, position) }
 }
 
-// Whether readers can get to this many different positions, or more.
+// Whether readers can get to this many different combinations, or more.
 pub spec fn reaches_at_least(story: Story, start: Position, count: Int) -> Bool {
   any places: Places {
     places.positions.size >= count and can_all_be_reached(story, start, places)

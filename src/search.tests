@@ -1,6 +1,6 @@
 import ./reader { Reader }
 
-// It has four positions: the start without the key and with it, the corridor, and the vault.
+// It has four combinations: the start without the key and with it, the corridor, and the vault.
 const locked_door = """
   def start():
     choice("Wait", start)
@@ -18,7 +18,7 @@ test "a route is a shortest one, and gets the key first" {
   expect search.route_to(3).map(move => move.choice) == [1, 3]
 }
 
-test "a search is finished unless the limit left a position out" {
+test "a search is finished unless the limit left a combination out" {
   limit = each(1..=5)
   search = explore(Reader.read(locked_door), limit)
   expect search.positions.size == min(limit, 4)

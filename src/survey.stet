@@ -13,7 +13,7 @@ pub type Verdict = seen | impossible | undecided
 pub type Survey { pub readonly search: Search, first_seen: Map<Event, Size> }
   claim is_record_of(@first_seen, @search, @search.positions.size)
   claim every at in 0..@search.positions.size {
-    @search.positions.key_at(at).scene < @search.story.scenes.size
+    @search.positions[at].scene < @search.story.scenes.size
   }
 
 // Whether this has the events of the search's first `count` positions, and no false ones.
@@ -22,11 +22,11 @@ spec fn is_record_of(first_seen: Map<Event, Size>, search: Search, count: Int) -
     and (every event, at in first_seen {
       at < search.positions.size
         and at <= count
-        and happens(search.story, search.positions.key_at(at), event)
+        and happens(search.story, search.positions[at], event)
     })
     and every at in 0..count {
       every event: Event {
-        if happens(search.story, search.positions.key_at(at), event) {
+        if happens(search.story, search.positions[at], event) {
           first_seen.get(event) is some(first) and first <= at
         }
       }
@@ -40,7 +40,7 @@ pub fn Survey.of(take search: Search) -> Survey {
   for at in 0..search.positions.size {
     invariant is_record_of(first_seen, search, at)
 
-    events = events_at(search.story, search.positions.key_at(at))
+    events = events_at(search.story, search.positions[at])
     for done, event in events {
       invariant is_record_of(first_seen, search, at)
       invariant every earlier in 0..done { first_seen.has(events[earlier]) }
@@ -66,9 +66,7 @@ fn events_at(story: Story, position: Position) -> List<Event> {
 
 // Whether this happens at any position that was explored.
 pub spec fn Survey.was_seen(self, event: Event) -> Bool {
-  any at in 0..@search.positions.size {
-    happens(@search.story, @search.positions.key_at(at), event)
-  }
+  any at in 0..@search.positions.size { happens(@search.story, @search.positions[at], event) }
 }
 
 pub spec fn Survey.is_shown_soonest_by(self, route: [Move], event: Event) -> Bool {
@@ -117,7 +115,7 @@ pub proof fn seen_is_possible(survey: Survey, event: Event) {
 
   search = survey.search
   prove every at in 0..search.positions.size {
-    is_reachable(search.story, search.start, search.positions.key_at(at))
+    is_reachable(search.story, search.start, search.positions[at])
   } by {
     found_is_reachable(search, at)
   }

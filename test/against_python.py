@@ -3,6 +3,7 @@
 
 This shares nothing with the program, so it also checks what no proof covers: reading the source,
 spelling, and printing. Every line of a report is read, and every printed route is followed.
+Stories are played with all of their flags, so it shows that leaving some out changes no finding.
 """
 import os
 import random
@@ -11,6 +12,7 @@ import subprocess
 import sys
 from collections import Counter, namedtuple
 
+import mattering_model
 import spelling_model
 from drawn_story import START, DrawnMaze, DrawnStory
 
@@ -24,9 +26,13 @@ LONG_WAY_IN = "a way in that's longer than a route through the trap"
 LONG_WAY_IN_AT_LIMIT = "such a way in, at the limit"
 OTHER_FLAGS = "a way in that ends with other flags than the scene's nearest trap"
 
+# Ways to leave out flags that the stories have to try.
+FEWER = "fewer combinations than positions"
+FEWER_AT_LIMIT = "a limit that takes in more positions than combinations"
+
 # A move is the line that's printed for it, and the position that it leads to. `distance` is the
-# fewest moves from the start.
-Turn = namedtuple("Turn", "moves choices ending distance")
+# fewest moves from the start, and `combination` numbers them in the order that they're first reached.
+Turn = namedtuple("Turn", "moves choices ending distance combination", defaults=[None])
 
 
 class Left(Exception):
@@ -73,11 +79,24 @@ def play_everything(story):
         except Left as left:
             turns[position] = left.args[0]
         waiting += [(to, distance + 1) for _, to in turns[position].moves]
+
+    matter, numbers = mattering_model.flags_that_matter(story.lines), {}
+    for (scene, flags), turn in turns.items():
+        combination = scene, frozenset(flags) & frozenset(matter.get(scene, []))
+        turns[scene, flags] = turn._replace(combination=numbers.setdefault(combination, len(numbers)))
     return turns
 
 
+def combination_count(turns):
+    return len({turn.combination for turn in turns.values()})
+
+
+def explored_turns(turns, limit):
+    return {position: turn for position, turn in turns.items() if turn.combination < limit}
+
+
 def trapped_positions(turns, limit):
-    explored = set(list(turns)[:limit])
+    explored = set(explored_turns(turns, limit))
     can_leave = {position for position in turns if position not in explored or not turns[position].moves}
     while more := {at for at in explored - can_leave if any(to in can_leave for _, to in turns[at].moves)}:
         can_leave |= more
@@ -101,7 +120,7 @@ def ways_in(turns, trapped):
 
 def expected_sections(story, turns, limit):
     """Returns the entries under each heading. Each has the positions where its route may end, nearest first."""
-    explored = dict(list(turns.items())[:limit])
+    explored = explored_turns(turns, limit)
 
     def scene_entry(scene):
         return f"{scene} (line {story.scenes[scene]})"
@@ -128,7 +147,7 @@ def expected_sections(story, turns, limit):
         [text_entry(story.choices, line) for line in story.choices.keys() - offered],
         [text_entry(story.endings, line) for line in story.endings.keys() - ended],
     ]
-    without_routes = dict(zip(IMPOSSIBLE if len(turns) <= limit else UNDECIDED, unseen))
+    without_routes = dict(zip(IMPOSSIBLE if explored == turns else UNDECIDED, unseen))
     without_routes |= {MISSING: spelling_model.missing_scenes(story), MISSPELLED: spelling_model.suspect_flags(story)}
     sections |= {heading: dict.fromkeys(entries, []) for heading, entries in without_routes.items()}
     return {heading: entries for heading, entries in sections.items() if entries}
@@ -180,6 +199,9 @@ def check(story, turns, limit):
     extent, *blocks, summary = run.stdout.split("\n\n")
     sections, expected = parse_sections(blocks), expected_sections(story, turns, limit)
     trapped, tried = trapped_positions(turns, limit), set()
+    count = combination_count(turns)
+    if len(explored_turns(turns, limit)) > min(count, limit):
+        tried.add(FEWER if count <= limit else FEWER_AT_LIMIT)
 
     assert sections.keys() == expected.keys(), (list(sections), list(expected))
     for heading, entries in sections.items():
@@ -193,7 +215,7 @@ def check(story, turns, limit):
                 assert end in expected[heading][entry] and trapped.isdisjoint(before), entry
                 assert places == ways_in(turns, trapped)[end[0]], entry
                 if len(before) > turns[end].distance:
-                    tried.add(LONG_WAY_IN if len(turns) <= limit else LONG_WAY_IN_AT_LIMIT)
+                    tried.add(LONG_WAY_IN if count <= limit else LONG_WAY_IN_AT_LIMIT)
                 if end != expected[heading][entry][0]:
                     tried.add(OTHER_FLAGS)
             else:
@@ -201,8 +223,8 @@ def check(story, turns, limit):
 
     problems = problems_in(expected)
     total = counted(len(problems), "problem") if problems else "No problems"
-    if len(turns) <= limit:
-        assert extent == f"Exploration finished after {counted(len(turns), 'combination')} of scene and flags."
+    if count <= limit:
+        assert extent == f"Exploration finished after {counted(count, 'combination')} of scene and flags."
         assert summary == f"{total} found.\n"
         assert run.returncode == (1 if problems else 0)
     else:
@@ -220,11 +242,12 @@ def draw(seed):
     while True:
         story = DrawnStory(rng, is_careful=kind == "few problems")
         turns = play_everything(story)
-        if kind == "goes far" and len(turns) < 12:
+        count = combination_count(turns)
+        if kind == "goes far" and count < 12:
             continue
-        if kind == "few problems" and len(problems_in(expected_sections(story, turns, len(turns)))) > seed // 4 % 2:
+        if kind == "few problems" and len(problems_in(expected_sections(story, turns, count))) > seed // 4 % 2:
             continue
-        return story, turns, [len(turns), rng.randint(1, len(turns))]
+        return story, turns, [count, rng.randint(1, count)]
 
 
 def draw_maze(seed):
@@ -233,7 +256,8 @@ def draw_maze(seed):
     while True:
         story = DrawnMaze(rng)
         turns = play_everything(story)
-        limit = rng.randint(1, len(turns)) if seed % 2 else len(turns)
+        count = combination_count(turns)
+        limit = rng.randint(1, count) if seed % 2 else count
         trapped = trapped_positions(turns, limit)
         for ends in expected_sections(story, turns, limit).get("Endless loops", {}).values():
             if len(ways_in(turns, trapped)[ends[0][0]]) > turns[ends[0]].distance:
@@ -258,7 +282,7 @@ def main(story_count):
     wanted = [*FATES, *IMPOSSIBLE, *UNDECIDED, MISSING, MISSPELLED, *misuses]
     wanted += [f"{complaint}, and looks like" for complaint in [*misuses, "is both set and tested"]]
     wanted += [f"exit code {code}" for code in [0, 1, 3]]
-    wanted += [LONG_WAY_IN, LONG_WAY_IN_AT_LIMIT, OTHER_FLAGS]
+    wanted += [LONG_WAY_IN, LONG_WAY_IN_AT_LIMIT, OTHER_FLAGS, FEWER, FEWER_AT_LIMIT]
     assert set(tried) == set(wanted), f"the stories didn't try every kind of finding: {set(tried) ^ set(wanted)}"
 
 

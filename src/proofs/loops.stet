@@ -5,12 +5,12 @@ part of loops
 // This takes a step of is_shut_in, for a route that the prover wouldn't think of.
 proof fn follow(search: Search, position: Position, route: Route) {
   require is_shut_in(search, position) and is_route(search.story, position, route.moves)
-  claim search.positions.has(destination(position, route.moves))
+  claim search.has(destination(position, route.moves))
   claim not stops(search.story, destination(position, route.moves))
 }
 
 proof fn shut_in_was_found(search: Search, position: Position) {
-  claim if is_shut_in(search, position) { search.positions.has(position) }
+  claim if is_shut_in(search, position) { search.has(position) }
 
   if is_shut_in(search, position) { follow(search, position, Route { moves: [] }) }
 }
@@ -25,7 +25,7 @@ proof fn stays_shut_in(search: Search, from: Position, to: Position) {
   } by {
     prove every route: Route {
       if is_route(search.story, to, route.moves) {
-        search.positions.has(destination(to, route.moves))
+        search.has(destination(to, route.moves))
           and not stops(search.story, destination(to, route.moves))
       }
     } by {
@@ -36,13 +36,13 @@ proof fn stays_shut_in(search: Search, from: Position, to: Position) {
 
 proof fn exit_is_open(search: Search, at: Int) {
   require is_exit(search, at)
-  claim not is_shut_in(search, search.positions.key_at(at))
+  claim not is_shut_in(search, search.positions[at])
 
-  here = search.positions.key_at(at)
+  here = search.positions[at]
   if not is_shut_in(search, here) { return }
   follow(search, here, Route { moves: [] })
   prove every to: Position {
-    if has_move(search.story, here, to) { search.positions.has(to) }
+    if has_move(search.story, here, to) { search.has(to) }
   } by {
     stays_shut_in(search, here, to)
     follow(search, to, Route { moves: [] })
@@ -62,12 +62,12 @@ spec fn is_closed(search: Search, marks: [Bool]) -> Bool {
 
 proof fn unmarked_is_shut_in(search: Search, marks: [Bool], at: Int) {
   require is_closed(search, marks) and 0 <= at < marks.size and not marks[at]
-  claim is_shut_in(search, search.positions.key_at(at))
+  claim is_shut_in(search, search.positions[at])
 
-  here = search.positions.key_at(at)
+  here = search.positions[at]
   prove every route: Route {
     if is_route(search.story, here, route.moves) {
-      search.positions.has(destination(here, route.moves))
+      search.has(destination(here, route.moves))
         and not stops(search.story, destination(here, route.moves))
     }
   } by {
@@ -77,30 +77,29 @@ proof fn unmarked_is_shut_in(search: Search, marks: [Bool], at: Int) {
 
 proof fn stays_unmarked(search: Search, marks: [Bool], at: Int, route: [Move]) {
   require is_closed(search, marks) and 0 <= at < marks.size and not marks[at]
-  require is_route(search.story, search.positions.key_at(at), route)
+  require is_route(search.story, search.positions[at], route)
   decreases route.size
-  claim search.positions.position(destination(search.positions.key_at(at), route)) is some(end)
-    and not marks[end]
+  claim search.number(destination(search.positions[at], route)) is some(end) and not marks[end]
 
   last = route.last() else return
   before = route[..route.size - 1]
   stays_unmarked(search, marks, at, before)
-  from = search.positions.position(destination(search.positions.key_at(at), before)) else return
-  prove leads(search.story, search.positions.key_at(from), last.choice, last.to)
-  prove has_move(search.story, search.positions.key_at(from), last.to)
-  prove search.positions.position(last.to) is some(to) and is_edge(search, from, to)
+  from = search.number(destination(search.positions[at], before)) else return
+  prove leads(search.story, search.positions[from], last.choice, last.to)
+  prove has_move(search.story, search.positions[from], last.to)
+  prove search.number(last.to) is some(to) and is_edge(search, from, to)
 }
 
 // A shorter way in would make its last move from an earlier position.
 proof fn first_brink_is_nearest(search: Search, from: Int, route: [Move], last: Move) {
   require 0 <= from < search.positions.size
-  require connects(search.story, search.start, route, search.positions.key_at(from))
+  require connects(search.story, search.start, route, search.positions[from])
   require search.shorter_routes_end_before(route.size, from)
-  require leads(search.story, search.positions.key_at(from), last.choice, last.to)
-  require not is_shut_in(search, search.positions.key_at(from)) and is_shut_in(search, last.to)
+  require leads(search.story, search.positions[from], last.choice, last.to)
+  require not is_shut_in(search, search.positions[from]) and is_shut_in(search, last.to)
   require every earlier in 0..from {
     every to in 0..search.positions.size {
-      if is_fall(search, earlier, to) { search.positions.key_at(to).scene != last.to.scene }
+      if is_fall(search, earlier, to) { search.positions[to].scene != last.to.scene }
     }
   }
 
@@ -113,8 +112,8 @@ proof fn first_brink_is_nearest(search: Search, from: Int, route: [Move], last: 
     if other.moves.last() is some(move) {
       before = Route { moves: other.moves[..other.moves.size - 1] }
       follow(search, move.to, Route { moves: [] })
-      prove if search.positions.position(destination(search.start, before.moves)) is some(brink) {
-        search.positions.position(move.to) is some(to) and is_fall(search, brink, to)
+      prove if search.number(destination(search.start, before.moves)) is some(brink) {
+        search.number(move.to) is some(to) and is_fall(search, brink, to)
       }
     } else {
       is_never_freed(search, route, 0)
@@ -137,9 +136,7 @@ proof fn is_never_freed(search: Search, route: [Move], count: Int) {
 
 pub proof fn entrances_are_points_of_no_return(search: Search) {
   claim every position: Position {
-    if is_entrance(search, position) {
-      search.positions.has(position) and is_trapped(search.story, position)
-    }
+    if is_entrance(search, position) { search.has(position) and is_trapped(search.story, position) }
   }
 
   claim if search.is_finished {
@@ -149,24 +146,21 @@ pub proof fn entrances_are_points_of_no_return(search: Search) {
   }
 
   prove every position: Position {
-    if is_shut_in(search, position) {
-      search.positions.has(position) and is_trapped(search.story, position)
-    }
+    if is_shut_in(search, position) { search.has(position) and is_trapped(search.story, position) }
   } by {
     follow(search, position, Route { moves: [] })
   }
 
   if not search.is_finished { return }
   prove every at in 0..search.positions.size {
-    is_reachable(search.story, search.start, search.positions.key_at(at))
+    is_reachable(search.story, search.start, search.positions[at])
   } by {
     found_is_reachable(search, at)
   }
 
   prove every position: Position {
     if is_reachable(search.story, search.start, position) {
-      search.positions.has(position)
-        and is_shut_in(search, position) == is_trapped(search.story, position)
+      search.has(position) and is_shut_in(search, position) == is_trapped(search.story, position)
     }
   } by {
     reachable_is_found(search, position)
@@ -217,7 +211,7 @@ proof fn shut_in_is_trapped(search: Search, position: Position) {
 
   prove every route: Route {
     if is_route(search.story, position, route.moves) {
-      search.positions.has(destination(position, route.moves))
+      search.has(destination(position, route.moves))
     }
   } by {
     stays_reachable(search, position, route.moves)

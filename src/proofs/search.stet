@@ -1,22 +1,20 @@
 // What follows from the claims on a Search.
 part of search
 
-// A finished search has found every position that a reader can get to.
+// A finished search has found every combination that a reader can get to.
 pub proof fn misses_nothing(search: Search, route: [Move]) {
   require search.is_finished and is_route(search.story, search.start, route)
-  claim search.positions.has(destination(search.start, route))
+  claim search.has(destination(search.start, route))
 
   if route.size > 0 { misses_nothing(search, route[..route.size - 1]) }
 }
 
 pub proof fn reachable_is_found(search: Search, position: Position) {
   require search.is_finished and is_reachable(search.story, search.start, position)
-  claim search.positions.has(position)
+  claim search.has(position)
 
   prove every route: Route {
-    if connects(search.story, search.start, route.moves, position) {
-      search.positions.has(position)
-    }
+    if connects(search.story, search.start, route.moves, position) { search.has(position) }
   } by {
     misses_nothing(search, route.moves)
   }
@@ -25,7 +23,7 @@ pub proof fn reachable_is_found(search: Search, position: Position) {
 pub proof fn found_is_reachable(search: Search, at: Int) {
   require 0 <= at < search.positions.size
   decreases at
-  claim is_reachable(search.story, search.start, search.positions.key_at(at))
+  claim is_reachable(search.story, search.start, search.positions[at])
 
   if at == 0 {
     shows_reachable(search.story, search.start, Route { moves: [] })
@@ -33,12 +31,12 @@ pub proof fn found_is_reachable(search: Search, at: Int) {
   }
 
   arrival = search.arrivals[at]
-  move = Move { choice: arrival.choice, to: search.positions.key_at(at) }
+  move = Move { choice: arrival.choice, to: search.positions[at] }
   found_is_reachable(search, arrival.from)
-  one_move_on(search.story, search.start, search.positions.key_at(arrival.from), move)
+  one_move_on(search.story, search.start, search.positions[arrival.from], move)
 }
 
-// A search counts only positions that a reader can get to, and is finished just if there's no
+// A search counts only combinations that a reader can get to, and is finished just if there's no
 // other.
 pub proof fn counts_exactly(search: Search) {
   claim reaches_at_least(search.story, search.start, search.positions.size)
@@ -47,7 +45,7 @@ pub proof fn counts_exactly(search: Search) {
 
   story = search.story
   start = search.start
-  found = search.positions.keys()
+  found = search.positions
   prove every at in 0..found.size { is_reachable(story, start, found[at]) } by {
     found_is_reachable(search, at)
   }
@@ -57,16 +55,20 @@ pub proof fn counts_exactly(search: Search) {
     prove every others: Places {
       if can_all_be_reached(story, start, others) { others.positions.size <= found.size }
     } by {
-      prove every position in others.positions { search.positions.has(position) } by {
+      prove every position in others.positions { search.has(position) } by {
         reachable_is_found(search, position)
       }
 
-      pigeonhole(others.positions, position => position, found)
+      pigeonhole(
+        others.positions,
+        position => combination(story, position),
+        search.combinations.keys(),
+      )
     }
   } else {
     prove every at in 0..found.size {
       every choice: Size?, to: Position {
-        if leads(story, found[at], choice, to) and not search.positions.has(to) {
+        if leads(story, found[at], choice, to) and not search.has(to) {
           reaches_at_least(story, start, found.size + 1)
         }
       }
@@ -84,7 +86,7 @@ proof fn depth_is_least(search: Search, number: Int) {
   prove every route: Route {
     if is_route(search.story, search.start, route.moves)
         and route.moves.size < depth(search.arrivals, number) {
-      is_among_first(search.positions, number, destination(search.start, route.moves))
+      search.number(destination(search.start, route.moves)) is some(end) and end < number
     }
   } by {
     shorter_route_ends_before(search, number, route.moves)
@@ -97,7 +99,7 @@ proof fn shorter_route_ends_before(search: Search, number: Int, route: [Move]) {
   require is_route(search.story, search.start, route)
     and route.size < depth(search.arrivals, number)
   decreases route.size
-  claim is_among_first(search.positions, number, destination(search.start, route))
+  claim search.number(destination(search.start, route)) is some(end) and end < number
 
   if route.size == 0 { return }
   before = route[..route.size - 1]
