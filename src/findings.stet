@@ -1,4 +1,5 @@
 // Everything that the proofreader has to say about a story, before it's put into words.
+import ./crowding { Crowd, largest_crowd }
 import ./loops {
   entrances_are_points_of_no_return, every_trap_is_entered, is_entrance, is_shortest_way_in,
   shows_a_trap, way_in_traps_soonest,
@@ -20,6 +21,7 @@ pub data Unseen { scenes: List<Size>, choices: List<Size>, endings: List<Size> }
 pub data Findings {
   explored: Size,
   is_finished: Bool,
+  crowd: Crowd?,
   endings: List<Reached>,
   dead_ends: List<Reached>,
   endless_loops: List<Reached>,
@@ -169,6 +171,7 @@ pub fn examine(story: Story, limit: Limit) -> Findings {
   Findings {
     explored: survey.search.positions.size,
     is_finished: survey.search.is_finished,
+    crowd: largest_crowd(survey.search),
     endings: endings_found(survey),
     dead_ends: dead_ends_found(survey),
     endless_loops,

@@ -564,6 +564,137 @@ test "a flag counts if a written way tests it, even one that no reader takes" wi
   expect_run(source, "story.py", CommandResult { exit_code: 1, stdout })
 }
 
+test "at the limit, the scene with the most combinations is named" with scenarios {
+  source = """
+    has_purse = True
+
+    def start():
+        goto(market)
+
+    def market():
+        if has_purse and not has_hat:
+            choice("Buy a hat", market, has_hat=True, shopped=True)
+        if has_purse and not has_boots:
+            choice("Buy boots", market, has_boots=True, shopped=True)
+        if has_hat and has_boots:
+            choice("Go to the ball", ball)
+
+    def ball():
+        if shopped:
+            say("Heads turn.")
+        ending("Belle of the ball")
+    """
+  stdout = """
+    Exploration stopped at the limit of 5 combinations of scene and flags.
+
+    Most combinations:
+      market (line 6) has 4, which differ in has_hat, has_boots
+
+    Undecided scenes:
+      ball (line 14)
+
+    Undecided endings:
+      "Belle of the ball" in ball (line 17)
+
+    No problems found so far. Raise --limit to explore the rest.
+
+    """
+  expect_run(source, "--limit 5 story.py", CommandResult { exit_code: 3, stdout })
+}
+
+test "of scenes with equally many combinations, the first written is named" with scenarios {
+  source = """
+    def cellar():
+        if has_lamp:
+            ending("Treasure")
+
+    def start():
+        choice("Climb up", attic)
+        choice("Climb up with a rope", attic, has_rope=True)
+        choice("Go down", cellar)
+        choice("Go down with a lamp", cellar, has_lamp=True)
+
+    def attic():
+        if has_rope:
+            choice("Climb out", roof)
+        choice("Go down", cellar)
+
+    def roof():
+        ending("Stars")
+    """
+  stdout = """
+    Exploration stopped at the limit of 5 combinations of scene and flags.
+
+    Most combinations:
+      cellar (line 1) has 2, which differ in has_lamp
+
+    Endings found:
+      "Treasure" in cellar (line 3)
+        start: choose "Go down with a lamp" (line 9)
+        cellar: the end
+
+    Dead ends:
+      cellar (line 1)
+        start: choose "Go down" (line 8)
+        cellar: no way on, arriving with no flags
+
+    Undecided scenes:
+      roof (line 16)
+
+    Undecided endings:
+      "Stars" in roof (line 17)
+
+    1 problem found so far. Raise --limit to explore the rest.
+
+    """
+  expect_run(source, "--limit 5 story.py", CommandResult { exit_code: 1, stdout })
+}
+
+test "no scene is named if none has more than one combination" with scenarios {
+  source = """
+    def start():
+        if not saw_attic:
+            choice("Visit the attic", start, saw_attic=True)
+        if not saw_cellar:
+            choice("Visit the cellar", start, saw_cellar=True)
+        choice("Leave the house", town)
+
+    def town():
+        if not saw_inn:
+            choice("Visit the inn", town, saw_inn=True)
+        if saw_attic:
+            choice("Sell the painting", rich)
+        choice("Go home", home)
+
+    def rich():
+        ending("Rich")
+
+    def home():
+        ending("Home")
+    """
+  stdout = """
+    Exploration stopped at the limit of 1 combination of scene and flags.
+
+    Undecided scenes:
+      town (line 8)
+      rich (line 15)
+      home (line 18)
+
+    Undecided choices:
+      "Visit the inn" in town (line 10)
+      "Sell the painting" in town (line 12)
+      "Go home" in town (line 13)
+
+    Undecided endings:
+      "Rich" in rich (line 16)
+      "Home" in home (line 19)
+
+    No problems found so far. Raise --limit to explore the rest.
+
+    """
+  expect_run(source, "--limit 1 story.py", CommandResult { exit_code: 3, stdout })
+}
+
 test "a limit below 1 is refused" with scenarios {
   scenarios.run(main, autostart: false, files: [("story.py", two_scenes)], () => {
     result = run_command("story.py --limit 0")

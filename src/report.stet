@@ -1,11 +1,13 @@
 // Puts the findings into words for the story's writers.
 import printf
+import ./crowding { Crowd }
 import ./findings { Findings, Reached, Unseen }
 import ./names { MissingScene, SuspectFlag, Suspicion }
 import ./play { Move, Position }
 import ./story { Story }
 
 pub fn render(story: Story, found: Findings) -> Text {
+  crowds: List<Text> = if found.crowd is some(crowd) { [crowd_entry(story, crowd)] } else { [] }
   endings = found.endings.map(reached => ending_with_route(story, reached))
   dead_ends = found.dead_ends.map(reached => scene_with_route(story, reached, "no way on"))
   loops = found.endless_loops.map(reached => {
@@ -14,6 +16,7 @@ pub fn render(story: Story, found: Findings) -> Text {
 
   sections: List<Text> = [
     "{extent(found)}\n",
+    section("Most combinations", crowds),
     section("Endings found", endings),
     section("Dead ends", dead_ends),
     section("Endless loops", loops),
@@ -67,6 +70,11 @@ fn unseen_sections(story: Story, unseen: Unseen, headings: (Str, Str, Str)) -> T
 fn scene_entry(story: Story, number: Size) -> Text {
   scene = story.scenes[number]
   "{scene.name} (line {scene.line})"
+}
+
+fn crowd_entry(story: Story, crowd: Crowd) -> Text {
+  names = crowd.flags.map(flag => story.flags[flag].name).join(", ")
+  "{scene_entry(story, crowd.scene)} has {crowd.count.with_commas()}, which differ in {names}"
 }
 
 fn choice_entry(story: Story, number: Size) -> Text {

@@ -18,7 +18,7 @@ from drawn_story import START, DrawnMaze, DrawnStory
 
 IMPOSSIBLE = ["Unreachable scenes", "Choices that can never be offered", "Endings that can never be reached"]
 UNDECIDED = ["Undecided scenes", "Undecided choices", "Undecided endings"]
-MISSING, MISSPELLED = "Missing scenes", "Flags that look misspelled"
+MOST, MISSING, MISSPELLED = "Most combinations", "Missing scenes", "Flags that look misspelled"
 FATES = {"Endings found": "the end", "Dead ends": "no way on", "Endless loops": "goes round forever from here"}
 
 # Kinds of route into an endless loop that the stories have to try.
@@ -118,6 +118,17 @@ def ways_in(turns, trapped):
     return best
 
 
+def most_combinations(story, explored):
+    matter, crowds = mattering_model.flags_that_matter(story.lines), {scene: set() for scene in story.scenes}
+    for scene, flags in explored:
+        if scene in crowds:
+            crowds[scene].add(frozenset(flags) & frozenset(matter[scene]))
+    scene = min(crowds, key=lambda scene: (-len(crowds[scene]), story.scenes[scene]))
+    differing = [flag for flag in story.flags if len({flag in flags for flags in crowds[scene]}) == 2]
+    entry = f"{scene} (line {story.scenes[scene]}) has {len(crowds[scene]):,}, which differ in {', '.join(differing)}"
+    return [entry] if len(crowds[scene]) > 1 else []
+
+
 def expected_sections(story, turns, limit):
     """Returns the entries under each heading. Each has the positions where its route may end, nearest first."""
     explored = explored_turns(turns, limit)
@@ -149,13 +160,14 @@ def expected_sections(story, turns, limit):
     ]
     without_routes = dict(zip(IMPOSSIBLE if explored == turns else UNDECIDED, unseen))
     without_routes |= {MISSING: spelling_model.missing_scenes(story), MISSPELLED: spelling_model.suspect_flags(story)}
+    without_routes[MOST] = [] if explored == turns else most_combinations(story, explored)
     sections |= {heading: dict.fromkeys(entries, []) for heading, entries in without_routes.items()}
     return {heading: entries for heading, entries in sections.items() if entries}
 
 
 def problems_in(sections):
     """Returns a heading for each entry that counts as a problem."""
-    return [heading for heading in sections if heading not in ["Endings found", *UNDECIDED] for _ in sections[heading]]
+    return [heading for heading in sections if heading not in [MOST, "Endings found", *UNDECIDED] for _ in sections[heading]]
 
 
 def parse_sections(blocks):
@@ -204,6 +216,7 @@ def check(story, turns, limit):
         tried.add(FEWER if count <= limit else FEWER_AT_LIMIT)
 
     assert sections.keys() == expected.keys(), (list(sections), list(expected))
+    assert MOST not in list(sections)[1:]
     for heading, entries in sections.items():
         assert entries.keys() == expected[heading].keys(), (heading, entries.keys() ^ expected[heading].keys())
         for entry, route in entries.items():
@@ -279,7 +292,7 @@ def main(story_count):
                 raise
 
     misuses = ["is set but never tested", "is tested but never set", "is named but never written"]
-    wanted = [*FATES, *IMPOSSIBLE, *UNDECIDED, MISSING, MISSPELLED, *misuses]
+    wanted = [*FATES, *IMPOSSIBLE, *UNDECIDED, MOST, MISSING, MISSPELLED, *misuses]
     wanted += [f"{complaint}, and looks like" for complaint in [*misuses, "is both set and tested"]]
     wanted += [f"exit code {code}" for code in [0, 1, 3]]
     wanted += [LONG_WAY_IN, LONG_WAY_IN_AT_LIMIT, OTHER_FLAGS, FEWER, FEWER_AT_LIMIT]

@@ -21,6 +21,7 @@ code, report = proofread(
 assert code == 3, code
 assert report.startswith("Exploration stopped at the limit of 1,000,000 combinations")
 assert "Undecided scenes:\n  vault (line 34)\n" in report and "Unreachable" not in report
+assert f"\n\nMost combinations:\n  start (line 1) has 999,999, which differ in {', '.join(items)}\n\n" in report
 
 # Each of 20,000 scenes leads to the next, through 2,000 flags.
 lines = ["def start(): goto(page0)", "def page20000(): ending('At last')"]
