@@ -203,11 +203,24 @@ def counted(count, noun):
     return f"{count:,} {noun}{'' if count == 1 else 's'}"
 
 
-def check(story, turns, limit):
-    """Returns what the run tried."""
+def proofread(lines, limit):
+    with open("story.py", "w", encoding="utf-8") as file:
+        file.write("\n".join(lines))
     command = [os.environ["PROGRAM"], "story.py", f"--limit={limit}"]
     run = subprocess.run(command, capture_output=True, encoding="utf-8")
     assert run.stderr == "", run.stderr
+    return run
+
+
+def check_that_prose_is_free(story, turns):
+    lines, count = story.with_more_prose(), combination_count(turns)
+    expected = f"Exploration finished after {counted(count, 'combination')} "
+    assert proofread(lines, count).stdout.startswith(expected), "\n".join(lines)
+
+
+def check(story, turns, limit):
+    """Returns what the run tried."""
+    run = proofread(story.lines, limit)
     extent, *blocks, summary = run.stdout.split("\n\n")
     sections, expected = parse_sections(blocks), expected_sections(story, turns, limit)
     trapped, tried = trapped_positions(turns, limit), set()
@@ -282,14 +295,14 @@ def main(story_count):
     draws = [(draw, seed) for seed in range(story_count)] + [(draw_maze, seed) for seed in range(story_count // 4)]
     for draw_one, seed in draws:
         story, turns, limits = draw_one(seed)
-        with open("story.py", "w", encoding="utf-8") as file:
-            file.write("\n".join(story.lines))
         for limit in limits:
             try:
                 tried.update(check(story, turns, limit))
             except Exception:
                 print(f"{draw_one.__name__}, seed {seed}, limit {limit}:", *story.lines, sep="\n")
                 raise
+        if seed % 2:
+            check_that_prose_is_free(story, turns)
 
     misuses = ["is set but never tested", "is tested but never set", "is named but never written"]
     wanted = [*FATES, *IMPOSSIBLE, *UNDECIDED, MOST, MISSING, MISSPELLED, *misuses]

@@ -69,9 +69,29 @@ class DrawnStory:
             if kind == "if":
                 for word in ["if"] + ["elif"] * rng.randint(0, 2) + ["else"] * rng.randint(0, 1):
                     self.lines.append(indent + ("else:" if word == "else" else f"{word} {self.condition()}:"))
-                    self.block(scene, depth + 1)
+                    if rng.random() < 0.25:
+                        self.lines.append(f"{indent}  {self.prose()}")
+                    else:
+                        self.block(scene, depth + 1)
             else:
                 self.lines.append(indent + self.statement(scene, kind))
+
+    def prose(self):
+        """Returns a line of prose, which an if may pick."""
+        test = f"if {self.condition()}: " if self.rng.random() < 0.4 else ""
+        return test + self.statement(None, "idle")
+
+    def with_more_prose(self):
+        """Returns the story's lines, with ifs that only pick prose put in at any depth."""
+        rng, lines = self.rng, []
+        for line in self.lines:
+            indent = line[: len(line) - len(line.lstrip())]
+            if indent and not line.lstrip().startswith(("elif", "else")) and rng.random() < 0.4:
+                one, other, third = rng.choices(list(self.flags) + ["brand_new"], k=3)
+                parts = [f"if {one}: say('')", f"elif not {other}:", f"  if {third}: ...", "else: 'Prose.'"]
+                lines += [indent + part for part in parts[: rng.choice([1, 3, 4])]]
+            lines.append(line)
+        return lines
 
     def statement(self, scene, kind):
         rng = self.rng

@@ -1,6 +1,7 @@
 #!/usr/bin/env python3
-"""Runs the program on a story that reaches the default limit, a very long one, and one with many traps."""
+"""Runs the program on a story that reaches the default limit, very long ones, and one with many traps."""
 import os
+import random
 import subprocess
 
 
@@ -39,3 +40,14 @@ lines += [f"def pit{pit}(): goto(pit{(pit + 1) % 20_000})" for pit in range(20_0
 code, report = proofread(lines)
 assert code == 1, code
 assert report.count('choose "Fall"') == 20_000 and "jumps to" not in report
+
+# 20,000 scenes link both ways and are written in no order, and 2,000 flags matter at all of them.
+pages = [
+    f"def page{page}():\n  choice('Back', page{max(page - 1, 0)})\n  if not torn{page // 10}: choice('On', page{page + 1})"
+    for page in range(20_000)
+]
+random.Random(0).shuffle(pages)
+lines = [f"torn{number} = False" for number in range(2_000)] + pages
+code, report = proofread(lines + ["def start(): goto(page0)", "def page20000(): ending('At last')"])
+assert code == 0, code
+assert report.startswith("Exploration finished after 20,002 combinations")

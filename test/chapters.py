@@ -1,0 +1,65 @@
+#!/usr/bin/env python3
+"""Runs the program on twelve chapters, each with four side scenes that can be seen once."""
+import os
+import subprocess
+
+PLACES, CHAPTERS, KIND = ["library", "garden", "kitchen", "tower"], range(1, 13), [1, 4, 7, 10, 12]
+
+lines = ["def start():", "    goto(hub1)"]
+for n in CHAPTERS:
+    lines += [f"def hub{n}():"]
+    if n > 1:
+        lines += [f"    if kind{n - 1}:", '        say("They remember your kindness.")']
+    for place in PLACES:
+        lines += [f"    if not saw_{place}{n}:", f'        choice("Visit the {place}", {place}{n})']
+    lines += [f"    if saw_library{n}:", f'        choice("Move on", crux{n})']
+    for place in PLACES:
+        lines += [f"def {place}{n}():", f"    saw_{place}{n} = True", f"    goto(hub{n})"]
+    onward = f"hub{n + 1}" if n < 12 else "finale"
+    lines += [f"def crux{n}():", f'    choice("Be kind", {onward}, kind{n}=True)', f'    choice("Be cruel", {onward})']
+lines += ["def finale():", f"    if {' and '.join(f'kind{n}' for n in KIND)}:", '        ending("Beloved")']
+lines += ["    if not saw_library1:", '        choice("Confess", finale)', '    choice("Leave", away)', "def away():"]
+for n in CHAPTERS:
+    lines += [f"    if saw_garden{n}:", '        say("You remember a garden.")']
+lines += ['    ending("Alone")', "def orphan():", '    ending("Cut")']
+
+# Both routes are the same up to the last chapter's last choice.
+steps = ["start: jumps to hub1"]
+for n in CHAPTERS:
+    steps += [
+        f'hub{n}: choose "Visit the library" (line {28 * n - 23})',
+        f"library{n}: jumps to hub{n}",
+        f'hub{n}: choose "Move on" (line {28 * n - 15})',
+        f'crux{n}: choose "Be kind" (line {28 * n - 1})',
+    ]
+shared = "\n    ".join(steps[:-1])
+
+expected = f"""Exploration finished after 3,709 combinations of scene and flags.
+
+Endings found:
+  "Beloved" in finale (line 339)
+    {shared}
+    crux12: choose "Be kind" (line 335)
+    finale: the end
+  "Alone" in away (line 368)
+    {shared}
+    crux12: choose "Be cruel" (line 336)
+    finale: choose "Leave" (line 342)
+    away: the end
+
+Unreachable scenes:
+  orphan (line 369)
+
+Choices that can never be offered:
+  "Confess" in finale (line 341)
+
+Endings that can never be reached:
+  "Cut" in orphan (line 370)
+
+3 problems found.
+"""
+
+with open("story.py", "w") as file:
+    file.write("\n".join(lines) + "\n")
+run = subprocess.run([os.environ["PROGRAM"], "story.py"], capture_output=True, text=True, timeout=120)
+assert (run.returncode, run.stdout) == (1, expected), run.stdout
