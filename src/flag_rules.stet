@@ -1,8 +1,15 @@
 // Which flags matter at a scene, and so what a combination is. Only claims use this module. It asks
 // about one flag at a time, and shares no logic with the code that works them all out.
-import ./flags { Flags }
-import ./play { Position }
+part proofs/flag_rules
+
+import ./flags { Flags, same_values_are_equal }
+import ./play { Move, Position }
+import ./rules {
+  Reading, after_arms, after_changes, after_step, after_steps, happens, is_met, leads, outcome,
+  stops,
+}
 import ./story { Arm, Change, Condition, Step, Story }
+import ./survey { Event }
 import ./ways { Goal }
 
 pub spec fn mentions(condition: Condition, flag: Size) -> Bool {
@@ -29,13 +36,13 @@ pub spec fn only_picks_prose(arms: [Arm], at: Int) -> Bool {
 // choice has to get to the bottom as well.
 pub spec fn steps_reach(steps: [Step], at: Int, goal: Goal, flag: Size) -> Bool {
   if not 0 <= at < steps.size { return goal is :bottom }
-  if step_reaches(steps[at], :bottom, flag) and steps_reach(steps, at + 1, goal, flag) {
-    return true
-  }
-
+  gets_past = step_reaches(steps[at], :bottom, flag)
+  if gets_past and steps_reach(steps, at + 1, goal, flag) { return true }
   match goal {
     :test(_) | :jump(_) => step_reaches(steps[at], goal, flag)
-    :offer(_) => step_reaches(steps[at], goal, flag) and steps_reach(steps, at + 1, :bottom, flag)
+    :offer(_) => step_reaches(steps[at], goal, flag)
+      and gets_past
+      and steps_reach(steps, at + 1, :bottom, flag)
     :bottom => false
   }
 }
@@ -110,6 +117,14 @@ pub spec fn combination(story: Story, position: Position) -> Position {
 // Of the first `count` flags, those that don't matter are made false.
 spec fn forgetting(story: Story, position: Position, count: Int) -> Flags {
   decreases count
+  claim result.room() == position.flags.room()
+  claim if count <= position.flags.room() {
+    every flag: Size {
+      result.is_true(flag)
+        == (position.flags.is_true(flag)
+          and (flag >= count or matters(story, position.scene, flag)))
+    }
+  }
 
   if not 0 < count <= position.flags.room() { return position.flags }
   flags = forgetting(story, position, count - 1)

@@ -1,12 +1,16 @@
 // Finds where a reader is left going round forever, with moves to make but no ending ahead.
 part proofs/loops
 
+import ./flag_rules { combination, same_move, same_move_leads_alike, same_things_happen }
 import ./play { Move, Position, moves_from }
 import ./rules {
   Route, connects, destination, has_move, is_free_of_traps, is_point_of_no_return, is_reachable,
   is_route, is_trapped, leads, position_after, stops, traps_on_arrival, traps_soonest,
 }
-import ./search { Search, found_is_reachable, one_move_on, reachable_is_found, shows_reachable }
+import ./search {
+  Search, first_arrival_is_typical, found_is_reachable, one_move_on, reachable_is_found,
+  shows_reachable,
+}
 import ./story { Story }
 
 // Whether a reader here is known to be trapped: all that lies ahead was explored, and none of it
@@ -71,6 +75,7 @@ pub fn ways_in(search: Search) -> List<List<Move>?> {
   graph = Graph.of(search)
   can_leave = graph.leads_to_an_exit()
   brinks = graph.first_brinks(can_leave)
+  proof brinks_are_real(search, brinks)
   var routes: List<List<Move>?> = search.story.scenes.map(_ => none)
   if not can_leave[0] { routes[search.start.scene] = [] }
 
@@ -98,6 +103,7 @@ pub fn ways_in(search: Search) -> List<List<Move>?> {
       }
 
       proof shut_in_was_found(search, move.to)
+      proof shut_in_goes_by_number(search, move.to)
       to = search.look_up(move.to) else continue
       scene = move.to.scene
       if not can_leave[to] and brinks[scene] == from and routes[scene] is none {
@@ -228,7 +234,7 @@ fn Graph.leads_to_an_exit(self) -> List<Bool> {
       invariant every earlier in 0..done { can_leave[@sources[at][earlier]] }
 
       if can_leave[source] { continue }
-      proof stays_shut_in(@search, @search.positions[source], @search.positions[at])
+      proof edge_stays_shut_in(@search, source, at)
       can_leave[source] = true
       waiting.push(source)
     }

@@ -1,14 +1,15 @@
 // Explores combinations of scene and flags, breadth first, so that each route is a shortest one.
 part proofs/search
 
-import ./flag_rules { combination }
+import ./flag_rules { combination, same_move_leads_alike, same_things_happen }
 import ./mattering { Mattering }
 import ./play { Move, Position, moves_from }
 import ./rules {
   Places, Route, can_all_be_reached, connects, destination, is_reachable, is_route, leads,
-  reaches_at_least,
+  reaches_at_least, happens, stops,
 }
 import ./story { Story }
+import ./survey { Event }
 
 pub type Limit = Int where it >= 1, "has to be at least 1"
 
@@ -27,6 +28,7 @@ pub type Search {
   mattering: Mattering,
   arrivals: List<Arrival>,
 }
+  claim @mattering.is_of(@story)
   claim are_combinations_of(@story, @combinations, @positions)
   claim is_tree(@story, @start, @positions, @arrivals)
   claim is_breadth_first(@story, @combinations, @arrivals)
@@ -132,6 +134,7 @@ pub fn explore(story: Story, limit: Limit) -> Search {
       arrivals.push(Arrival { from, choice: move.choice })
     }
 
+    proof one_arrival_stands_for_all(story, combinations, from, here)
     from += 1
   }
 

@@ -1,9 +1,10 @@
 // Says whether a thing can happen to a reader, going by the positions that a search found.
 import ./play { Move, Position, turn_at }
 import ./rules {
-  Route, happens, is_impossible, is_reachable, is_route, is_route_to, is_shortest_route_to,
+  Route, destination, happens, is_impossible, is_reachable, is_route, is_route_to,
+  is_shortest_route_to,
 }
-import ./search { Search, found_is_reachable, misses_nothing }
+import ./search { Search, first_arrival_is_typical, found_is_reachable, misses_nothing }
 import ./story { Story }
 
 pub type Event = visit(scene: Size) | offer(choice: Size) | end(ending: Size) | stuck(scene: Size)
@@ -91,6 +92,14 @@ pub fn Survey.route_to(self, event: Event) -> List<Move>? {
   claim (result is not none) == @was_seen(event)
   claim if result is some(route) { @is_shown_soonest_by(route, event) }
 
+  prove every position: Position {
+    if @search.number(position) is some(at) and happens(@search.story, position, event) {
+      @first_seen.get(event) is some(first) and first <= at
+    }
+  } by {
+    first_arrival_is_typical(@search, position)
+  }
+
   @search.route_to(try @first_seen.get(event))
 }
 
@@ -104,7 +113,10 @@ pub proof fn unseen_is_impossible(survey: Survey, event: Event) {
   prove every route: Route {
     not is_route_to(search.story, search.start, route.moves, event)
   } by {
-    if is_route(search.story, search.start, route.moves) { misses_nothing(search, route.moves) }
+    if is_route(search.story, search.start, route.moves) {
+      misses_nothing(search, route.moves)
+      first_arrival_is_typical(search, destination(search.start, route.moves))
+    }
   }
 }
 

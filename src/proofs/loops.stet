@@ -34,6 +34,143 @@ proof fn stays_shut_in(search: Search, from: Position, to: Position) {
   }
 }
 
+// Whether a reader is shut in depends only on their combination.
+proof fn shut_in_goes_by_number(search: Search, position: Position) {
+  claim if search.number(position) is some(at) {
+    0 <= at < search.positions.size
+      and search.positions[at].scene == position.scene
+      and is_shut_in(search, search.positions[at]) == is_shut_in(search, position)
+  }
+
+  at = search.number(position) else return
+  are_shut_in_alike(search, position, search.positions[at])
+  are_shut_in_alike(search, search.positions[at], position)
+}
+
+proof fn are_shut_in_alike(search: Search, a: Position, b: Position) {
+  require combination(search.story, a) == combination(search.story, b)
+  claim if is_shut_in(search, a) { is_shut_in(search, b) }
+
+  if not is_shut_in(search, a) { return }
+  prove every route: Route {
+    if is_route(search.story, b, route.moves) {
+      search.has(destination(b, route.moves))
+        and not stops(search.story, destination(b, route.moves))
+    }
+  } by {
+    follow_alike(search, a, b, route.moves)
+  }
+}
+
+proof fn follow_alike(search: Search, a: Position, b: Position, route: [Move]) {
+  require combination(search.story, a) == combination(search.story, b)
+  require is_shut_in(search, a) and is_route(search.story, b, route)
+  decreases route.size
+  claim search.has(destination(b, route)) and not stops(search.story, destination(b, route))
+
+  if route.first() is some(move) {
+    next = same_move(search.story, a, move)
+    same_move_leads_alike(search.story, b, a, move)
+    stays_shut_in(search, a, next)
+    follow_alike(search, next, move.to, route[1..])
+  } else {
+    follow(search, a, Route { moves: [] })
+    same_things_happen(search.story, a, b)
+  }
+}
+
+proof fn edge_stays_shut_in(search: Search, from: Int, to: Int) {
+  require is_edge(search, from, to)
+  claim if is_shut_in(search, search.positions[from]) { is_shut_in(search, search.positions[to]) }
+
+  if not is_shut_in(search, search.positions[from]) { return }
+  prove every end: Position {
+    if has_move(search.story, search.positions[from], end) and search.number(end) == to {
+      is_shut_in(search, search.positions[to])
+    }
+  } by {
+    stays_shut_in(search, search.positions[from], end)
+    shut_in_goes_by_number(search, end)
+  }
+}
+
+// The graph has a move from any arrival at a combination, and not just from the first.
+proof fn move_is_in_graph(search: Search, from: Position, to: Position) {
+  require has_move(search.story, from, to)
+  claim if search.number(from) is some(at) {
+    if search.number(to) is some(end) { is_edge(search, at, end) } else { is_exit(search, at) }
+  }
+
+  at = search.number(from) else return
+  first = search.positions[at]
+  prove every choice: Size? {
+    if leads(search.story, from, choice, to) {
+      any end: Position {
+        has_move(search.story, first, end) and search.number(end) == search.number(to)
+      }
+    }
+  } by {
+    same_move_leads_alike(search.story, from, first, Move { choice, to })
+    prove has_move(search.story, first, same_move(search.story, first, Move { choice, to }))
+  }
+}
+
+proof fn trapping_move_is_a_fall(search: Search, from: Position, to: Position) {
+  require has_move(search.story, from, to)
+    and not is_shut_in(search, from)
+    and is_shut_in(search, to)
+  claim if search.number(from) is some(brink) {
+    search.number(to) is some(end)
+      and is_fall(search, brink, end)
+      and search.positions[end].scene == to.scene
+  }
+
+  shut_in_was_found(search, to)
+  move_is_in_graph(search, from, to)
+  shut_in_goes_by_number(search, from)
+  shut_in_goes_by_number(search, to)
+}
+
+// Each brink has a real move that shuts a reader in, and no entrance but the start lacks one.
+proof fn brinks_are_real(search: Search, brinks: [Size?]) {
+  require are_first_brinks(search, brinks, search.positions.size)
+  claim every scene, brink in brinks {
+    if brink is some(from) {
+      from < search.positions.size and any to: Position {
+        has_move(search.story, search.positions[from], to)
+          and is_shut_in(search, to)
+          and to.scene == scene
+      }
+    }
+  }
+
+  claim every position: Position {
+    if is_entrance(search, position) {
+      position == search.start or brinks.get(position.scene) is some(some(_))
+    }
+  }
+
+  prove every position: Position {
+    if search.number(position) is some(at) {
+      search.positions[at].scene == position.scene
+        and is_shut_in(search, search.positions[at]) == is_shut_in(search, position)
+    }
+  } by {
+    shut_in_goes_by_number(search, position)
+  }
+
+  prove every from: Position, to: Position {
+    if search.has(from)
+        and has_move(search.story, from, to)
+        and not is_shut_in(search, from)
+        and is_shut_in(search, to) {
+      brinks.get(to.scene) is some(some(_))
+    }
+  } by {
+    trapping_move_is_a_fall(search, from, to)
+  }
+}
+
 proof fn exit_is_open(search: Search, at: Int) {
   require is_exit(search, at)
   claim not is_shut_in(search, search.positions[at])
@@ -72,6 +209,7 @@ proof fn unmarked_is_shut_in(search: Search, marks: [Bool], at: Int) {
     }
   } by {
     stays_unmarked(search, marks, at, route.moves)
+    first_arrival_is_typical(search, destination(here, route.moves))
   }
 }
 
@@ -84,10 +222,9 @@ proof fn stays_unmarked(search: Search, marks: [Bool], at: Int, route: [Move]) {
   last = route.last() else return
   before = route[..route.size - 1]
   stays_unmarked(search, marks, at, before)
-  from = search.number(destination(search.positions[at], before)) else return
-  prove leads(search.story, search.positions[from], last.choice, last.to)
-  prove has_move(search.story, search.positions[from], last.to)
-  prove search.number(last.to) is some(to) and is_edge(search, from, to)
+  from = destination(search.positions[at], before)
+  prove leads(search.story, from, last.choice, last.to)
+  move_is_in_graph(search, from, last.to)
 }
 
 // A shorter way in would make its last move from an earlier position.
@@ -106,15 +243,15 @@ proof fn first_brink_is_nearest(search: Search, from: Int, route: [Move], last: 
   claim is_shortest_way_in(search, route + [last], last.to.scene)
   claim is_entrance(search, last.to)
 
+  found_is_reachable(search, from)
+  prove search.has(search.positions[from])
   prove every other: Route {
     if is_way_in(search, other.moves, last.to.scene) { other.moves.size > route.size }
   } by {
     if other.moves.last() is some(move) {
       before = Route { moves: other.moves[..other.moves.size - 1] }
-      follow(search, move.to, Route { moves: [] })
-      prove if search.number(destination(search.start, before.moves)) is some(brink) {
-        search.number(move.to) is some(to) and is_fall(search, brink, to)
-      }
+      prove leads(search.story, destination(search.start, before.moves), move.choice, move.to)
+      trapping_move_is_a_fall(search, destination(search.start, before.moves), move.to)
     } else {
       is_never_freed(search, route, 0)
     }

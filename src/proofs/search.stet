@@ -1,6 +1,23 @@
 // What follows from the claims on a Search.
 part of search
 
+proof fn one_arrival_stands_for_all(story: Story, found: Set<Position>, at: Int, first: Position) {
+  require 0 <= at < found.size and found.key_at(at) == combination(story, first)
+  require every choice: Size?, to: Position {
+    if leads(story, first, choice, to) { found.has(combination(story, to)) }
+  }
+
+  claim is_explored(story, found, at, found.size)
+
+  prove every from: Position, choice: Size?, to: Position {
+    if combination(story, from) == found.key_at(at) and leads(story, from, choice, to) {
+      found.has(combination(story, to))
+    }
+  } by {
+    same_move_leads_alike(story, from, first, Move { choice, to })
+  }
+}
+
 // A finished search has found every combination that a reader can get to.
 pub proof fn misses_nothing(search: Search, route: [Move]) {
   require search.is_finished and is_route(search.story, search.start, route)
@@ -67,15 +84,34 @@ pub proof fn counts_exactly(search: Search) {
     }
   } else {
     prove every at in 0..found.size {
-      every choice: Size?, to: Position {
-        if leads(story, found[at], choice, to) and not search.has(to) {
-          reaches_at_least(story, start, found.size + 1)
-        }
-      }
+      is_explored(story, search.combinations, at, found.size)
+        or reaches_at_least(story, start, found.size + 1)
     } by {
-      one_move_on(story, start, found[at], Move { choice, to })
-      prove can_all_be_reached(story, start, Places { positions: found + [to] })
+      explored_or_more(search, at)
     }
+  }
+}
+
+proof fn explored_or_more(search: Search, at: Int) {
+  require 0 <= at < search.positions.size
+  require can_all_be_reached(search.story, search.start, Places { positions: search.positions })
+  claim is_explored(search.story, search.combinations, at, search.positions.size)
+    or reaches_at_least(search.story, search.start, search.positions.size + 1)
+
+  story = search.story
+  start = search.start
+  found = search.positions
+  prove every choice: Size?, to: Position {
+    if leads(story, found[at], choice, to) and not search.has(to) {
+      reaches_at_least(story, start, found.size + 1)
+    }
+  } by {
+    one_move_on(story, start, found[at], Move { choice, to })
+    prove can_all_be_reached(story, start, Places { positions: found + [to] })
+  }
+
+  if not reaches_at_least(story, start, found.size + 1) {
+    one_arrival_stands_for_all(story, search.combinations, at, found[at])
   }
 }
 
@@ -119,5 +155,21 @@ pub proof fn one_move_on(story: Story, start: Position, from: Position, move: Mo
     if connects(story, start, route.moves, from) { is_reachable(story, start, move.to) }
   } by {
     shows_reachable(story, start, Route { moves: route.moves + [move] })
+  }
+}
+
+// The first arrival at a combination has the same things happen to it as any other.
+pub proof fn first_arrival_is_typical(search: Search, position: Position) {
+  claim if search.number(position) is some(at) {
+    0 <= at < search.positions.size
+      and search.positions[at].scene == position.scene
+      and stops(search.story, search.positions[at]) == stops(search.story, position)
+      and every event: Event {
+        happens(search.story, search.positions[at], event) == happens(search.story, position, event)
+      }
+  }
+
+  if search.number(position) is some(at) {
+    same_things_happen(search.story, search.positions[at], position)
   }
 }
