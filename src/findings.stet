@@ -102,6 +102,9 @@ pub fn examine(story: Story, limit: Limit) -> Findings {
   claim reaches_at_least(story, opening(story), result.explored)
   claim result.is_finished == not reaches_at_least(story, opening(story), result.explored + 1)
 
+  // **The scene with the most combinations** is the one that largest_crowd's claims describe.
+  claim result.crowd == largest_crowd(explore(story, limit))
+
   // **Each scene, choice and ending that wasn't seen is listed,** and no other.
   claim lists_the_unseen(
     Survey.of(explore(story, limit)),
