@@ -129,7 +129,16 @@ pub fn explore(story: Story, limit: Limit) -> Search {
         }
       }
 
+      spec found_before = combinations
       combinations.put(reached)
+      prove every at in 0..found_before.size {
+        every count in 0..=found_before.size {
+          if is_explored(story, found_before, at, count) {
+            is_explored(story, combinations, at, count)
+          }
+        }
+      }
+
       positions.push(move.to)
       arrivals.push(Arrival { from, choice: move.choice })
     }
