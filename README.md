@@ -5,7 +5,7 @@ Reads a branching story that's written as Python functions, without running it. 
     tmp/main examples/lighthouse.py              # prints examples/lighthouse.txt
     tmp/main --limit 5 examples/lighthouse.py    # stops early, and lists what's undecided
 
-Keep the folder main.foreign beside the program. It explores at most 1,000,000 combinations of scene and flags, unless you give another `--limit`. That many take several seconds and a few hundred megabytes if a scene offers up to about 30 choices. With 100 they can take a gigabyte, and with 300 a minute. Each route is printed in full, so a long story with many endings, or many ways into a loop, has a very long report.
+Keep the folder main.foreign beside the program. It explores at most 1,000,000 combinations of a scene and the [flags that matter](#which-flags-matter) there, unless you give another `--limit`. That many take several seconds and a few hundred megabytes if a scene offers up to about 30 choices, and the story has up to about 500 flags. With 100 they can take a gigabyte, and with 300 a minute. Each route is printed in full, so a long story with many endings, or many ways into a loop, has a very long report.
 
 | Exit code | Meaning |
 |-|-|
@@ -49,12 +49,52 @@ A condition is made of flags, `True`, `False`, `and`, `or` and `not`. Comments, 
 
 To hold a place for a scene that's still to be written, give it the body `...`. It's reported as a dead end if a reader can get there.
 
+## Which flags matter
+Two arrivals at a scene are the same combination if they agree on every flag that matters there. A flag matters at a scene if some way onward from the top of that scene tests it before setting it.
+
+```python
+def start():
+    if not saw_attic:
+        choice("Visit the attic", start, saw_attic=True)
+    if not saw_cellar:
+        choice("Visit the cellar", start, saw_cellar=True)
+    choice("Leave the house", town)
+
+def town():
+    if saw_cellar:
+        say("There's coal dust on your sleeve.")
+    if saw_attic:
+        ending("Rich")
+    ending("Poor")
+```
+
+Both flags matter at `start`, which has 4 combinations. At `town`, `saw_cellar` only picks prose, so just `saw_attic` matters, and there are 2. Routes are still a real reader's, and "arriving with" gives all of that reader's flags.
+
+This goes by the story as it's written, and not by what a reader can really do:
+- A way may take any one part of each `if`, whatever its condition, or none if there's no `else`.
+- It stops at an ending or a missing scene, and follows a jump at once. From the bottom of a scene it may follow any choice that it listed, which sets that choice's flags.
+- `flag = condition` tests the flags in the condition, and then sets the flag.
+- A way tests every flag in each `if` or `elif` that it comes to, unless that condition only picks prose. That means that its own part and all the later parts hold, at any depth, nothing but `say` and lines that do nothing.
+
+### Keeping a long story within the limit
+Each flag that matters at a scene can double its combinations. If the limit is reached, the report begins with the scene that has the most, and the flags that they differ in. This is the story above, with `--limit 5`:
+
+    Most combinations:
+      start (line 1) has 4, which differ in saw_attic, saw_cellar
+
+- **Let a chapter end.** Its flags stop mattering once no way leads back to a line that tests them. One choice that goes back keeps them mattering, even if its condition is never met.
+- **Recall old deeds in prose,** which costs nothing. Give the prose an `if` of its own, since a later `elif` or `else` that does more makes its condition count.
+- **Sum up as a chapter ends.** After `was_kind = fed_cat or freed_bird`, later chapters can test one flag in place of two.
+- **Reset a flag that you'll use again,** as in `choice("Leave", town, has_torch=False)`, so that its old value doesn't matter on the way there.
+
 ## What's proved
-These hold for every story, as it was extracted. src/rules.stet says what a story means, and src/soundness.stet what it takes for nothing to be wrong with one. The claims are on `examine` in src/findings.stet, and in src/soundness.stet, src/names.stet and src/main.stet.
+These hold for every story, as it was extracted. src/rules.stet says what a story means, with all of its flags, src/flag_rules.stet which flags matter, and src/soundness.stet what it takes for nothing to be wrong with one. The claims are on `examine` in src/findings.stet, and in src/mattering.stet, src/crowding.stet, src/soundness.stet, src/names.stet and src/main.stet.
 - **Routes.** Every route begins at the start, takes only choices whose conditions are met, and arrives at its ending, dead end or endless loop. No shorter route gets to that ending or dead end.
 - **The way into a loop.** The route to an endless loop traps a reader at its last move and not before, and no shorter route does that on arriving at that scene. It has no moves just when the reader is trapped from the beginning. At the limit, "trapped" means in a part of the story that was all explored and has no way out. Which of several equally short routes is printed is only tested.
 - **Unreachable scenes.** A scene is called unreachable only if exploration finished and no route of any length gets there, and then every such scene that's written is listed. The same goes for choices and endings.
+- **Combinations.** The flags that are counted at a scene are exactly those that matter there. Two arrivals that are the same combination are offered the same choices, leave the same way, and are the same combination again after the same move.
 - **The limit.** Exploration stops early just when readers can reach more combinations than the limit allows. The number explored is then the limit, and otherwise it's the number that they can reach. If it stops, exactly the written scenes, choices and endings not yet seen are undecided.
+- **Most combinations.** A scene is named just when the limit was reached and some scene has more than one explored combination. None has more than it does, none that's earlier has as many, and its number is right. Its flags are exactly those that matter there and differ among them. Their order is only tested.
 - **Endings and dead ends.** Each one that was seen is listed, once. If exploration finished, that's every one that a reader can reach.
 - **Endless loops.** A reader who follows the route to one goes on forever, whatever they choose. If exploration finished, exactly the scenes where a reader becomes trapped are listed, once each. At the limit, they're the scenes where a reader passes into a part of the story that was all explored and has no way out.
 - **Names.** Exactly the scenes that are named but not written are listed as missing. A flag that's only set or only tested is suspected, unless it has a starting value and a scene uses it, in which case it never is. A flag is called never set or never tested only if that's true.
@@ -66,12 +106,14 @@ The proofs begin with the story that Python hands over, and end with the finding
 ## What's only tested
 - Extracting the story in Python, which includes noting where each flag is set and tested, and putting the findings into words. test/against_python.py has Python really run random stories, compares that with every line of the reports, and follows each printed route.
 - That of equally short ways into an endless loop, the one with the earlier choices is printed. The same script compares this with a slow model, on stories that are drawn to have loops with several ways in.
+- That of equally short routes to an ending or a dead end, the one that's printed is the one that counting every flag would give, and that combinations are explored in that order. The same script plays each story with all of its flags, and has a slow model of which ones matter.
+- That adding an `if` that only picks prose never changes the number of combinations. The same script adds some to half of its stories.
 - That `...` is read just as `pass` is.
 - Which names look alike: the "looks like" in a report, and suspecting a flag that's both set and tested. The same script compares these with a slow model.
 - That the story is never run, and that a line that isn't understood is refused with its number.
 - The number of problems found so far, if the limit was reached.
 - Reading the command line. A wrong one exits with 2, and `--help` with 0.
-- That a million combinations with about 30 choices each, 20,000 scenes with one ending, or 20,000 ways into one loop are explored in good time (test/large.py).
+- That a million combinations with about 30 choices each, 20,000 scenes with one ending, even if 2,000 flags matter at all of them, or 20,000 ways into one loop are explored in good time (test/large.py).
 
 ## What's checked at run time
 - Python runs in a sandbox, with no access to your files or the network.
