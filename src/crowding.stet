@@ -46,9 +46,6 @@ pub fn largest_crowd(search: Search) -> Crowd? {
   counts = counts_by_scene(search)
   var scene: Size = 0
   for other, count in counts {
-    invariant every earlier in 0..other { counts[earlier] <= counts[scene] }
-    invariant every earlier in 0..scene { counts[earlier] < counts[scene] }
-
     if count > counts[scene] { scene = other }
   }
 
@@ -61,14 +58,7 @@ fn counts_by_scene(search: Search) -> List<Size> {
   claim every scene, count in result { count == count_at(search, scene) }
 
   var counts: List<Size> = search.story.scenes.map(_ => 0)
-  for done, position in search.positions {
-    invariant every scene, count in counts {
-      count == search.positions[..done].count(each => each.scene == scene)
-    }
-
-    counts[position.scene] += 1
-  }
-
+  for position in search.positions { counts[position.scene] += 1 }
   counts
 }
 

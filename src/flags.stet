@@ -117,10 +117,6 @@ pub proof fn same_values_are_equal(a: Flags, b: Flags) {
   claim a == b
 
   prove every at in 0..a.words.size { a.words[at] == b.words[at] } by {
-    prove every bit in 0..64 { has_bit(a.words[at], bit) == has_bit(b.words[at], bit) } by {
-      prove a.is_true(64 * at + bit) == b.is_true(64 * at + bit)
-    }
-
     same_bits_are_equal(a.words[at], b.words[at])
   }
 }

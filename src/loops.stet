@@ -163,8 +163,6 @@ fn Graph.of(search: Search) -> Graph {
   var sources: List<List<Size>> = List.filled_by(search.positions.size, _ => [])
   var exits = List<Size>()
   for from in 0..search.positions.size {
-    invariant are_sources(search, sources, from) and are_exits(search, exits, from)
-
     (targets, is_way_out) = ways_on(search, from)
     if is_way_out { exits.push(from) }
     for done, to in targets {

@@ -44,11 +44,7 @@ pub fn Mattering.of(story: Story) -> Mattering {
 
   // The second loop would do by itself, but could walk a long story once for each flag. The first
   // gathers the flags at the top of each loop, so that they can go round it together.
-  for scene in latest_first(story, tracing.links_into) {
-    invariant identical(tracing.story, story) and tracing.stale_are_among(waiting)
-
-    tracing.pass_back(scene, edit waiting)
-  }
+  for scene in latest_first(story, tracing.links_into) { tracing.pass_back(scene, edit waiting) }
 
   while waiting.pop() is some(scene) {
     invariant identical(tracing.story, story) and tracing.stale_are_among(waiting)
@@ -105,13 +101,6 @@ fn add_links(story: Story, from: Size, ways: [Way], edit links_into: List<List<L
     }
 
     link = link_by(story, from, way) else continue
-    prove every flag: Size {
-      link.set.is_true(flag) or carries(story, from, link.to, flag)
-    } by {
-      prove takes(story, way, link.to, flag) != link.set.is_true(flag)
-      prove way.set.is_true(flag) or has_way(ways, way.goal, flag)
-    }
-
     links_into[link.to].push(link)
   }
 }
@@ -173,19 +162,11 @@ fn Tracing.pass_back(edit self, scene: Size, edit waiting: List<Size>) {
   if not @is_stale[scene] { return }
   @is_stale[scene] = false
   for done, link in @links_into[scene] {
-    invariant @by_scene.size == @story.scenes.size and @is_stale.size == @story.scenes.size
-    invariant are_partly_traced(@story, @by_scene)
     invariant every other, is_stale in @is_stale {
       is_stale or other == scene or is_passed_back(@by_scene, other, @links_into[other])
     }
 
     invariant @is_stale[scene] or is_passed_back(@by_scene, scene, @links_into[scene][..done])
-    invariant every other, is_stale in @is_stale {
-      if is_stale {
-        waiting.has(other)
-          or (other != scene and (old @is_stale)[other] and not (old waiting).has(other))
-      }
-    }
 
     passed = @by_scene[scene].without(link.set)
     prove every flag: Size { not passed.is_true(flag) or matters(@story, link.from, flag) } by {

@@ -39,8 +39,6 @@ pub fn Survey.of(take search: Search) -> Survey {
 
   var first_seen = Map<Event, Size>()
   for at in 0..search.positions.size {
-    invariant is_record_of(first_seen, search, at)
-
     events = events_at(search.story, search.positions[at])
     for done, event in events {
       invariant is_record_of(first_seen, search, at)

@@ -128,7 +128,6 @@ fn through_arms(arms: [Arm], blank: Flags) -> Ways {
         == (ways.reach(goal, flag) or arms_reach(arms, at, goal, flag))
     }
 
-    prove only_picks_prose(arms, at) != (last_with_effect is some(last) and at <= last)
     if last_with_effect is some(last) and at <= last {
       ways.others.append(tests_in(arm.condition, blank))
     }

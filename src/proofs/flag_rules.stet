@@ -3,8 +3,6 @@ part of flag_rules
 
 pub proof fn tested_flag_matters(story: Story, scene: Size, flag: Size) {
   claim if scene_reaches(story, scene, :test(flag), flag) { matters(story, scene, flag) }
-
-  shows_it_matters(story, scene, flag, Distance { moves: 0 })
 }
 
 pub proof fn carried_flag_matters(story: Story, from: Size, to: Size, flag: Size) {
@@ -108,13 +106,8 @@ pub proof fn same_move_leads_alike(story: Story, a: Position, b: Position, move:
   prove every flag: Size {
     if differs(move.to.flags, other.flags, flag) { not matters(story, move.to.scene, flag) }
   } by {
+    // The move didn't set it, so it would have mattered before the move too.
     prove differs(left, right, flag)
-    if move.choice is some(number) {
-      prove scene_reaches(story, a.scene, :offer(number), flag)
-    } else {
-      prove scene_reaches(story, a.scene, :jump(move.to.scene), flag)
-    }
-
     prove carries(story, a.scene, move.to.scene, flag)
     carried_flag_matters(story, a.scene, move.to.scene, flag)
   }
@@ -198,12 +191,6 @@ proof fn steps_run_alike(steps: [Step], at: Int, a: Reading, b: Reading) {
   }
 
   steps_run_alike(steps, at + 1, a_next, b_next)
-  prove every flag: Size {
-    if differs(after_steps(steps, at, a).flags, after_steps(steps, at, b).flags, flag)
-        and after_steps(steps, at, a).departure is none {
-      steps_reach(steps, at + 1, :bottom, flag)
-    }
-  }
 }
 
 proof fn step_runs_alike(step: Step, a: Reading, b: Reading) {

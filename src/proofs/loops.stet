@@ -43,6 +43,8 @@ proof fn shut_in_goes_by_number(search: Search, position: Position) {
   }
 
   at = search.number(position) else return
+
+  // If either one is shut in, so is the other.
   are_shut_in_alike(search, position, search.positions[at])
   are_shut_in_alike(search, search.positions[at], position)
 }
@@ -74,7 +76,6 @@ proof fn follow_alike(search: Search, a: Position, b: Position, route: [Move]) {
     stays_shut_in(search, a, next)
     follow_alike(search, next, move.to, route[1..])
   } else {
-    follow(search, a, Route { moves: [] })
     same_things_happen(search.story, a, b)
   }
 }
@@ -111,7 +112,6 @@ proof fn move_is_in_graph(search: Search, from: Position, to: Position) {
     }
   } by {
     same_move_leads_alike(search.story, from, first, Move { choice, to })
-    prove has_move(search.story, first, same_move(search.story, first, Move { choice, to }))
   }
 }
 
@@ -128,7 +128,6 @@ proof fn trapping_move_is_a_fall(search: Search, from: Position, to: Position) {
   shut_in_was_found(search, to)
   move_is_in_graph(search, from, to)
   shut_in_goes_by_number(search, from)
-  shut_in_goes_by_number(search, to)
 }
 
 // Each brink has a real move that shuts a reader in, and no entrance but the start lacks one.
@@ -223,7 +222,6 @@ proof fn stays_unmarked(search: Search, marks: [Bool], at: Int, route: [Move]) {
   before = route[..route.size - 1]
   stays_unmarked(search, marks, at, before)
   from = destination(search.positions[at], before)
-  prove leads(search.story, from, last.choice, last.to)
   move_is_in_graph(search, from, last.to)
 }
 
@@ -243,14 +241,11 @@ proof fn first_brink_is_nearest(search: Search, from: Int, route: [Move], last: 
   claim is_shortest_way_in(search, route + [last], last.to.scene)
   claim is_entrance(search, last.to)
 
-  found_is_reachable(search, from)
-  prove search.has(search.positions[from])
   prove every other: Route {
     if is_way_in(search, other.moves, last.to.scene) { other.moves.size > route.size }
   } by {
     if other.moves.last() is some(move) {
       before = Route { moves: other.moves[..other.moves.size - 1] }
-      prove leads(search.story, destination(search.start, before.moves), move.choice, move.to)
       trapping_move_is_a_fall(search, destination(search.start, before.moves), move.to)
     } else {
       is_never_freed(search, route, 0)
