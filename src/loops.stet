@@ -187,8 +187,19 @@ fn ways_on(search: Search, from: Size) -> (List<Int>, Bool) {
   claim result.1 == is_exit(search, from)
 
   moves = moves_from(search.story, search.positions[from])
-  targets = moves.filter_map(move => search.look_up(move.to))
-  is_way_out = moves.is_empty() or targets.size < moves.size
+  var targets = List<Int>(), is_way_out = moves.is_empty()
+  spec listed = moves
+  for done, move in take moves {
+    invariant every to in targets { is_edge(search, from, to) }
+    invariant every at in 0..done {
+      if search.number(listed[at].to) is some(to) { targets.has(to) } else { is_way_out }
+    }
+
+    invariant if is_way_out { is_exit(search, from) } else { not listed.is_empty() }
+
+    if search.look_up(move.to) is some(to) { targets.push(to) } else { is_way_out = true }
+  }
+
   (targets, is_way_out)
 }
 

@@ -157,8 +157,8 @@ pub spec fn Search.number(self, position: Position) -> Int? {
 
 pub spec fn Search.has(self, position: Position) -> Bool { @number(position) is not none }
 
-pub fn Search.look_up(self, position: Position) -> Int? {
-  claim result == @number(position)
+pub fn Search.look_up(self, take position: Position) -> Int? {
+  claim result == @number(old position)
 
   @combinations.position(@mattering.combination_of(position))
 }
