@@ -167,7 +167,8 @@ def expected_sections(story, turns, limit):
 
 def problems_in(sections):
     """Returns a heading for each entry that counts as a problem."""
-    return [heading for heading in sections if heading not in [MOST, "Endings found", *UNDECIDED] for _ in sections[heading]]
+    harmless = [MOST, "Endings found", *UNDECIDED]
+    return [heading for heading in sections if heading not in harmless for _ in sections[heading]]
 
 
 def parse_sections(blocks):

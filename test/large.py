@@ -43,7 +43,8 @@ assert report.count('choose "Fall"') == 20_000 and "jumps to" not in report
 
 # 20,000 scenes link both ways and are written in no order, and 2,000 flags matter at all of them.
 pages = [
-    f"def page{page}():\n  choice('Back', page{max(page - 1, 0)})\n  if not torn{page // 10}: choice('On', page{page + 1})"
+    f"def page{page}():\n  choice('Back', page{max(page - 1, 0)})\n"
+    f"  if not torn{page // 10}: choice('On', page{page + 1})"
     for page in range(20_000)
 ]
 random.Random(0).shuffle(pages)

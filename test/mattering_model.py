@@ -50,7 +50,10 @@ def flags_that_matter(lines):
             for way in run(scene.body, {Way(frozenset(), frozenset())}, matter[scene.name], exits[scene.name]):
                 exits[scene.name].update((target, way.set | changed) for target, changed in way.listed)
     while True:
-        more = {name: matter[name].union(*(matter.get(to, set()) - gone for to, gone in exits[name])) for name in matter}
+        more = {
+            name: flags.union(*(matter.get(to, set()) - changed for to, changed in exits[name]))
+            for name, flags in matter.items()
+        }
         if more == matter:
             return matter
         matter = more
