@@ -190,7 +190,6 @@ fn ways_on(search: Search, from: Size) -> (List<Int>, Bool) {
   var targets = List<Int>(), is_way_out = moves.is_empty()
   spec listed = moves
   for done, move in take moves {
-    invariant every to in targets { is_edge(search, from, to) }
     invariant every at in 0..done {
       if search.number(listed[at].to) is some(to) { targets.has(to) } else { is_way_out }
     }

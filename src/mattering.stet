@@ -68,7 +68,6 @@ fn Tracing.new(story: Story) -> Tracing {
   blank = Flags.all_false(story.flags.size)
   var by_scene = List<Flags>(), links_into: List<List<Link>> = story.scenes.map(_ => [])
   for from, scene in story.scenes {
-    invariant are_links(story, links_into, from)
     invariant by_scene.size == from and are_partly_traced(story, by_scene)
 
     ways = ways_down(scene.steps, blank)
@@ -93,7 +92,6 @@ fn add_links(story: Story, from: Size, ways: [Way], edit links_into: List<List<L
   claim are_links(story, links_into, from + 1)
 
   for done, way in ways {
-    invariant are_links(story, links_into, from)
     invariant every at in 0..done {
       every to: Size, flag: Size {
         if takes(story, ways[at], to, flag) { has_link(links_into, from, to, flag) }

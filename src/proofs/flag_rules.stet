@@ -108,7 +108,6 @@ pub proof fn same_move_leads_alike(story: Story, a: Position, b: Position, move:
   } by {
     // The move didn't set it, so it would have mattered before the move too.
     prove differs(left, right, flag)
-    prove carries(story, a.scene, move.to.scene, flag)
     carried_flag_matters(story, a.scene, move.to.scene, flag)
   }
 
