@@ -1,7 +1,7 @@
 # Notes
 
 ## Open questions about the spec
-None.
+- What should `--to` say if the limit is reached before its scene is seen? Its ticket has "is unreachable" whenever no route is found, but SPEC.md and rule 2 allow that word only if exploration finished. So the line is then `vault (line 9) is undecided`.
 
 ## Rules that must always hold
 1. I can follow any route that's printed: it begins at the start, and each choice on it is on offer when I get there.
@@ -15,6 +15,8 @@ None.
 9. A story gets the same report and exit code whether its empty parts are written `...` or `pass`.
 10. If exploration finishes, my report and exit code are just what they'd be if every flag counted and there were no limit, apart from the count in the first line.
 11. Adding an `if` that only picks prose never changes the number of combinations.
+12. I can follow the route to the scene that I named with `--to`, and no shorter route gets there.
+13. If I name a written scene, my report and exit code are just what they'd be without `--to`, apart from the section "Route asked for".
 
 ## Other rules
 - The "simple functions" of SPEC.md are written as README.md shows, and its "stranded" scenes are the unreachable ones.
@@ -24,6 +26,8 @@ None.
 - The limit counts combinations, and nothing else, so it doesn't bound time or memory.
 - "Most combinations" comes before the other sections. It names the scene with the most explored combinations, or the first written of equals, and the flags that matter there and differ among them, in the order that "arriving with" uses. It's left out if exploration finished or no scene has more than one, and it isn't a problem.
 - "Arriving with" gives every flag that's true at the end of the printed route, whether it matters there or not.
+- "Route asked for" is the last section, and isn't a problem. Of equally short routes, it has the one that takes the earlier listed choice at the first place where they differ. `--to` explores no more and no less, so at the limit it has a route just if the scene was seen.
+- `--to` takes the name of a written scene, capitals included, and refuses any other before exploring. A story that can't be read has its mistakes reported instead. Two spellings that Python reads as one name, such as an accent that's typed with its letter or after it, are one name here too.
 - For spelling, a test that only picks prose is still a test.
 - Every route is printed in full, so that a writer can follow it without looking elsewhere.
 - A dead end is a scene that a reader can arrive at with no choice, jump or ending. A scene is listed once, with a shortest route, however many combinations of flags get stuck there.
