@@ -18,6 +18,10 @@ import ./survey { Event, Survey, Verdict, seen_is_possible, unseen_is_impossible
 pub data Reached { number: Size, route: List<Move> }
 pub data Unseen { scenes: List<Size>, choices: List<Size>, endings: List<Size> }
 
+// The scene that a writer asked for a route to, and what came of looking for one.
+pub data Asked { scene: Size, answer: Answer }
+pub type Answer = route(List<Move>) | unreachable | undecided
+
 pub data Findings {
   explored: Size,
   is_finished: Bool,
@@ -29,9 +33,10 @@ pub data Findings {
   undecided: Unseen,
   missing_scenes: List<MissingScene>,
   suspect_flags: List<SuspectFlag>,
+  asked: Asked?,
 }
 
-pub fn examine(story: Story, limit: Limit) -> Findings {
+pub fn examine(story: Story, limit: Limit, to: Size? = none) -> Findings {
   claim opening(story) returns _  // This lets a caller's proofs name the opening position.
 
   // **Routes can be followed,** and end as they say. None is longer than it has to be.
@@ -182,6 +187,7 @@ pub fn examine(story: Story, limit: Limit) -> Findings {
     undecided: with_verdict(survey, :undecided),
     missing_scenes: names.missing_scenes(story),
     suspect_flags: names.suspect_flags(story),
+    asked: to.map(scene => Asked { scene, answer: answer_for(survey, scene) }),
   }
 }
 
@@ -301,6 +307,11 @@ fn endless_loops_found(search: Search) -> List<Reached> {
   }
 
   found
+}
+
+fn answer_for(survey: Survey, scene: Size) -> Answer {
+  if survey.route_to(:visit(scene)) is some(route) { return :route(route) }
+  if survey.search.is_finished { :unreachable } else { :undecided }
 }
 
 fn with_verdict(survey: Survey, verdict: Verdict) -> Unseen {

@@ -1,4 +1,4 @@
-// proofread [--limit N] STORY
+// proofread [--limit N] [--to SCENE] STORY
 //
 // Reads a branching story, and reports what's wrong with it.
 import cli
@@ -20,9 +20,10 @@ import ./story { Story }
 data Options {
   story: cli.File,
   limit: search.Limit = 1_000_000,  // explore at most N combinations of scene and flags
+  to: Text?,                        // also show a shortest route to this scene
 }
 
-Options is cli.Cli { story as "STORY", limit as "--limit N" }
+Options is cli.Cli { story as "STORY", limit as "--limit N", to as "--to SCENE" }
 
 table Exit   | code: u8 {
   clean      | 0
@@ -33,8 +34,8 @@ table Exit   | code: u8 {
 
 data Reply { report: Text, exit: Exit }
 
-fn proofread(story: Story, limit: search.Limit) -> Reply {
-  claim result.report == report.render(story, findings.examine(story, limit))
+fn proofread(story: Story, limit: search.Limit, to: Size?) -> Reply {
+  claim result.report == report.render(story, findings.examine(story, limit, to))
   claim result.exit.code is 0 | 1 | 3
 
   // **0 means just that exploration finished and nothing is wrong.**
@@ -48,12 +49,12 @@ fn proofread(story: Story, limit: search.Limit) -> Reply {
   // **1 means that something is really wrong,** and 3 that the limit came before any problem did.
   claim if result.exit.code == 1 { not is_faultless }
   claim (result.exit.code == 3)
-    == (is_too_large and findings.examine(story, limit).problem_count() == 0)
+    == (is_too_large and findings.examine(story, limit, to).problem_count() == 0)
 
   // The harm: a report lists a fault, and its exit code says that none was found.
-  claim (result.exit.code == 1) == findings.examine(story, limit).lists_a_problem()
+  claim (result.exit.code == 1) == findings.examine(story, limit, to).lists_a_problem()
 
-  found = findings.examine(story, limit)
+  found = findings.examine(story, limit, to)
   proof problems_are_real(story, limit)
   proof no_problem_is_missed(story, limit)
   proof a_sound_story_can_always_end(story, opening(story))
@@ -86,7 +87,7 @@ fn main() -> u8 {
   }
 
   claim before Reader.read(source) { last io.read returned bytes and bytes == source }
-  claim before proofread(story, limit) {
+  claim before proofread(story, limit, _) {
     (last Reader.read returned extracted and extracted == story)
       and any cli.read<Options>(_, _, _, _, _) returned options { limit == options.limit }
   }
@@ -95,7 +96,7 @@ fn main() -> u8 {
   // the command line could be read, the code is 2.
   claim cli.read<Options> failed _
     or (result == 2 and (io.read failed _ or Reader.read failed _ or io.write_stdout failed _))
-    or any proofread(_, _) returned reply {
+    or any proofread(_, _, _) returned reply {
       io.printed() == reply.report.bytes and result == reply.exit.code
     }
 
@@ -105,7 +106,13 @@ fn main() -> u8 {
   }
 
   story = Reader.read(source) catch e { return report_mistakes(options.story, e.mistakes) }
-  reply = proofread(story, options.limit)
+  var to: Size? = none
+  if options.to is some(name) {
+    to = names.written_scene(story, name)
+      else return io.report(Exit.trouble.code, "proofread: --to {name}: no such scene is written")
+  }
+
+  reply = proofread(story, options.limit, to)
   io.write_stdout(reply.report) catch e {
     return io.report(Exit.trouble.code, "proofread: the report is incomplete: {e}")
   }

@@ -1,4 +1,5 @@
-// Finds flags and scenes whose names look misspelled. This needs no exploration.
+// Finds a scene by its name, and flags and scenes whose names look misspelled. This needs no
+// exploration.
 import unicode
 import ./story { Flag, Story }
 
@@ -7,6 +8,10 @@ pub type Suspicion = never_set | never_tested | near_duplicate
 // `resembles` is the flag or the written scene that may have been meant.
 pub data SuspectFlag { flag: Size, suspicion: Suspicion, resembles: Size? }
 pub data MissingScene { scene: Size, resembles: Size? }
+
+pub fn written_scene(story: Story, name: Str) -> Size? {
+  story.scenes.find_where(scene => scene.is_written and scene.name == name)
+}
 
 pub fn suspect_flags(story: Story) -> List<SuspectFlag> {
   claim result.all_distinct(suspect => suspect.flag)

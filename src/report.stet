@@ -1,7 +1,7 @@
 // Puts the findings into words for the story's writers.
 import printf
 import ./crowding { Crowd }
-import ./findings { Findings, Reached, Unseen }
+import ./findings { Asked, Findings, Reached, Unseen }
 import ./names { MissingScene, SuspectFlag, Suspicion }
 import ./play { Move, Position }
 import ./story { Story }
@@ -14,6 +14,7 @@ pub fn render(story: Story, found: Findings) -> Text {
     scene_with_route(story, reached, "goes round forever from here")
   })
 
+  asked: List<Text> = if found.asked is some(each) { [asked_entry(story, each)] } else { [] }
   sections: List<Text> = [
     "{extent(found)}\n",
     section("Most combinations", crowds),
@@ -36,6 +37,7 @@ pub fn render(story: Story, found: Findings) -> Text {
     ),
     section("Missing scenes", found.missing_scenes.map(missing => missing_entry(story, missing))),
     section("Flags that look misspelled", found.suspect_flags.map(flag => flag_entry(story, flag))),
+    section("Route asked for", asked),
     "\n{summary(found)}\n",
   ]
 
@@ -110,6 +112,14 @@ fn flag_entry(story: Story, suspect: SuspectFlag) -> Text {
   entry = "{flag.name} ({place}) {complaint(suspect.suspicion)}"
   other = suspect.resembles else return entry
   "{entry}, and looks like {story.flags[other].name}"
+}
+
+fn asked_entry(story: Story, asked: Asked) -> Text {
+  match asked.answer {
+    :route(route) => scene_with_route(story, Reached { number: asked.scene, route }, "you are here")
+    :unreachable => "{scene_entry(story, asked.scene)} is unreachable"
+    :undecided => "{scene_entry(story, asked.scene)} is undecided"
+  }
 }
 
 fn ending_with_route(story: Story, reached: Reached) -> Text {
