@@ -9,8 +9,10 @@ pub type Suspicion = never_set | never_tested | near_duplicate
 pub data SuspectFlag { flag: Size, suspicion: Suspicion, resembles: Size? }
 pub data MissingScene { scene: Size, resembles: Size? }
 
+// Python puts the story's names into NFKC as it reads them, so this one has to be in it too.
 pub fn written_scene(story: Story, name: Str) -> Size? {
-  story.scenes.find_where(scene => scene.is_written and scene.name == name)
+  wanted = unicode.nfkc(name)
+  story.scenes.find_where(scene => scene.is_written and scene.name == wanted)
 }
 
 pub fn suspect_flags(story: Story) -> List<SuspectFlag> {

@@ -84,3 +84,12 @@ test "typos are counted as the textbook counts them, for all short words" {
     }
   }
 }
+
+// Python changes each of these as it reads it: a separate accent, a micro sign and a Thai vowel.
+test "a scene is found by its name as it's written, or as it's printed" {
+  name = each("fore\u{302}t", "\u{b5}_lab", "\u{e19}\u{e49}\u{e33}")
+  story = Reader.read("def start(): pass\ndef {name}(): pass")
+  expect story.scenes[1].name != name
+  expect written_scene(story, name) == 1 and written_scene(story, story.scenes[1].name) == 1
+  expect written_scene(story, each("", "foret", "FOR\u{ca}T", "start ")) is none
+}
