@@ -204,10 +204,10 @@ def counted(count, noun):
     return f"{count:,} {noun}{'' if count == 1 else 's'}"
 
 
-def proofread(lines, limit):
+def proofread(lines, limit, *options):
     with open("story.py", "w", encoding="utf-8") as file:
         file.write("\n".join(lines))
-    command = [os.environ["PROGRAM"], "story.py", f"--limit={limit}"]
+    command = [os.environ["PROGRAM"], "story.py", f"--limit={limit}", *options]
     run = subprocess.run(command, capture_output=True, encoding="utf-8")
     assert run.stderr == "", run.stderr
     return run
@@ -313,4 +313,5 @@ def main(story_count):
     assert set(tried) == set(wanted), f"the stories didn't try every kind of finding: {set(tried) ^ set(wanted)}"
 
 
-main(int(sys.argv[1]) if len(sys.argv) > 1 else 160)
+if __name__ == "__main__":
+    main(int(sys.argv[1]) if len(sys.argv) > 1 else 160)

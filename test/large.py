@@ -5,10 +5,10 @@ import random
 import subprocess
 
 
-def proofread(lines):
+def proofread(lines, *options):
     with open("story.py", "w") as file:
         file.write("\n".join(lines))
-    run = subprocess.run([os.environ["PROGRAM"], "story.py"], capture_output=True, text=True, timeout=120)
+    run = subprocess.run([os.environ["PROGRAM"], "story.py", *options], capture_output=True, text=True, timeout=120)
     return run.returncode, run.stdout
 
 
@@ -32,6 +32,14 @@ for page in range(20_000):
 code, report = proofread(lines)
 assert code == 0, code
 assert report.count('choose "Turn the page"') == 20_000
+
+# The route that's asked for is as long, and arrives with all 2,000 flags.
+code, report = proofread(lines, "--to", "page20000")
+route = report.split("\nRoute asked for:\n")[1]
+chapters = ", ".join(f"read_chapter_{number}" for number in range(2_000))
+assert code == 0, code
+assert route.count('choose "Turn the page"') == 20_000
+assert route.endswith(f"page20000: you are here, arriving with {chapters}\n\nNo problems found.\n")
 
 # One scene has 20,000 ways into the same loop, and each of them is shown.
 lines = ["def home(): ending('Home')", "def start():", '  choice("Go home", home)']
