@@ -36,7 +36,7 @@ pub data Findings {
   asked: Asked?,
 }
 
-pub fn examine(story: Story, limit: Limit, to: Size? = none) -> Findings {
+pub fn examine(story: Story, limit: Limit, to: Size?) -> Findings {
   claim opening(story) returns _  // This lets a caller's proofs name the opening position.
 
   // **Routes can be followed,** and end as they say. None is longer than it has to be.
@@ -50,6 +50,18 @@ pub fn examine(story: Story, limit: Limit, to: Size? = none) -> Findings {
 
   claim every found in result.endless_loops {
     is_route_to(story, opening(story), found.route, :visit(found.number))
+  }
+
+  // **The scene that was asked for gets a shortest route,** unless it wasn't seen.
+  claim result.asked?.scene == to
+  claim if result.asked is some(asked) {
+    is_true_answer(story, opening(story), asked, result.is_finished)
+  }
+
+  // The harm: the answer contradicts the report's lists of unreachable and undecided scenes.
+  claim if result.asked is some(asked) and is_written(story, asked.scene) {
+    (asked.answer is :unreachable) == result.impossible.scenes.has(asked.scene)
+      and (asked.answer is :undecided) == result.undecided.scenes.has(asked.scene)
   }
 
   // **No false alarms.** Only a finished search calls anything impossible, and then it is.
@@ -188,6 +200,14 @@ pub fn examine(story: Story, limit: Limit, to: Size? = none) -> Findings {
     missing_scenes: names.missing_scenes(story),
     suspect_flags: names.suspect_flags(story),
     asked: to.map(scene => Asked { scene, answer: answer_for(survey, scene) }),
+  }
+}
+
+spec fn is_true_answer(story: Story, start: Position, asked: Asked, is_finished: Bool) -> Bool {
+  match asked.answer {
+    :route(route) => is_shortest_route_to(story, start, route, :visit(asked.scene))
+    :unreachable => is_finished and is_impossible(story, start, :visit(asked.scene))
+    :undecided => not is_finished
   }
 }
 

@@ -55,8 +55,8 @@ fn proofread(story: Story, limit: search.Limit, to: Size?) -> Reply {
   claim (result.exit.code == 1) == findings.examine(story, limit, to).lists_a_problem()
 
   found = findings.examine(story, limit, to)
-  proof problems_are_real(story, limit)
-  proof no_problem_is_missed(story, limit)
+  proof problems_are_real(story, limit, to)
+  proof no_problem_is_missed(story, limit, to)
   proof a_sound_story_can_always_end(story, opening(story))
   Reply { report: report.render(story, found), exit: exit_for(found) }
 }
@@ -92,10 +92,22 @@ fn main() -> u8 {
       and any cli.read<Options>(_, _, _, _, _) returned options { limit == options.limit }
   }
 
+  // **The route is to the scene that was named,** and there's no report if that isn't written.
+  claim before proofread(story, _, to) {
+    any cli.read<Options>(_, _, _, _, _) returned options {
+      if options.to is some(name) {
+        to is not none and to == names.written_scene(story, name)
+      } else {
+        to is none
+      }
+    }
+  }
+
   // **The whole report is printed, and the exit code is the one that goes with it.** Otherwise, if
   // the command line could be read, the code is 2.
   claim cli.read<Options> failed _
     or (result == 2 and (io.read failed _ or Reader.read failed _ or io.write_stdout failed _))
+    or (result == 2 and names.written_scene returned none and io.printed() == "".bytes)
     or any proofread(_, _, _) returned reply {
       io.printed() == reply.report.bytes and result == reply.exit.code
     }

@@ -1,6 +1,7 @@
 // Finds a scene by its name, and flags and scenes whose names look misspelled. This needs no
 // exploration.
 import unicode
+import ./rules { is_written }
 import ./story { Flag, Story }
 
 pub type Suspicion = never_set | never_tested | near_duplicate
@@ -11,6 +12,14 @@ pub data MissingScene { scene: Size, resembles: Size? }
 
 // Python puts the story's names into NFKC as it reads them, so this one has to be in it too.
 pub fn written_scene(story: Story, name: Str) -> Size? {
+  claim if result is some(number) {
+    is_written(story, number) and story.scenes[number].name == unicode.nfkc(name)
+  }
+
+  claim if result is none {
+    every scene in story.scenes { not scene.is_written or scene.name != unicode.nfkc(name) }
+  }
+
   wanted = unicode.nfkc(name)
   story.scenes.find_where(scene => scene.is_written and scene.name == wanted)
 }

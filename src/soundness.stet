@@ -72,12 +72,12 @@ spec fn is_never_reached(story: Story, start: Position, ending: Int) -> Bool {
 }
 
 // Even at the limit, a problem is only counted if something is really wrong.
-pub proof fn problems_are_real(story: Story, limit: Limit) {
-  claim if examine(story, limit) returns found {
+pub proof fn problems_are_real(story: Story, limit: Limit, to: Size?) {
+  claim if examine(story, limit, to) returns found {
     if found.problem_count() > found.suspect_flags.size { not is_sound(story, opening(story)) }
   }
 
-  if examine(story, limit) returns found {
+  if examine(story, limit, to) returns found {
     start = opening(story)
     prove every each in found.dead_ends { not is_impossible(story, start, :stuck(each.number)) }
 
@@ -103,22 +103,22 @@ pub proof fn problems_are_real(story: Story, limit: Limit) {
   }
 }
 
-pub proof fn no_problem_is_missed(story: Story, limit: Limit) {
-  claim if examine(story, limit) returns found {
+pub proof fn no_problem_is_missed(story: Story, limit: Limit, to: Size?) {
+  claim if examine(story, limit, to) returns found {
     if found.is_finished and found.problem_count() == found.suspect_flags.size {
       is_sound(story, opening(story))
     }
   }
 }
 
-pub proof fn problems_are_counted(story: Story, limit: Limit) {
-  claim if examine(story, limit) returns found {
+pub proof fn problems_are_counted(story: Story, limit: Limit, to: Size?) {
+  claim if examine(story, limit, to) returns found {
     if found.is_finished {
       found.problem_count() == fault_count(story, opening(story)) + found.suspect_flags.size
     }
   }
 
-  if examine(story, limit) returns found {
+  if examine(story, limit, to) returns found {
     if not found.is_finished { return }
     start = opening(story)
     prove every each in found.dead_ends {
