@@ -61,6 +61,19 @@ fn proofread(story: Story, limit: search.Limit, to: Size?) -> Reply {
   Reply { report: report.render(story, found), exit: exit_for(found) }
 }
 
+// **Asking for a route changes no other finding,** and not the exit code.
+pub proof fn asking_changes_nothing_else(story: Story, limit: search.Limit, scene: Size) {
+  claim if findings.examine(story, limit, scene) returns asked
+      and findings.examine(story, limit, none) returns plain {
+    plain == Findings { ..asked, asked: none }
+  }
+
+  claim if proofread(story, limit, scene) returns asked
+      and proofread(story, limit, none) returns plain {
+    plain.exit == asked.exit
+  }
+}
+
 fn exit_for(found: Findings) -> Exit {
   if found.problem_count() > 0 {
     :problems
