@@ -27,7 +27,7 @@
 - "Most combinations" comes before the other sections. It names the scene with the most explored combinations, or the first written of equals, and the flags that matter there and differ among them, in the order that "arriving with" uses. It's left out if exploration finished or no scene has more than one, and it isn't a problem.
 - "Arriving with" gives every flag that's true at the end of the printed route, whether it matters there or not.
 - "Route asked for" is the last section, and isn't a problem. Of equally short routes, it has the one that takes the earlier listed choice at the first place where they differ. `--to` explores no more and no less, so at the limit it has a route just if the scene was seen.
-- `--to` takes the name of a written scene, capitals included, and refuses any other before exploring. A story that can't be read has its mistakes reported instead. Two spellings that Python reads as one name, such as an accent that's typed with its letter or after it, are one name here too.
+- `--to` takes the name of a written scene, capitals included, and refuses any other before exploring. A story that can't be read has its mistakes reported instead. Two spellings that Python reads as one name, such as an accent that's typed with its letter or after it, are one name here too. If `--to` is given twice, the last one counts.
 - For spelling, a test that only picks prose is still a test.
 - Every route is printed in full, so that a writer can follow it without looking elsewhere.
 - A dead end is a scene that a reader can arrive at with no choice, jump or ending. A scene is listed once, with a shortest route, however many combinations of flags get stuck there.

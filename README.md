@@ -4,6 +4,7 @@ Reads a branching story that's written as Python functions, without running it. 
     stet build                                   # needs Python 3.11 or later, and a C compiler
     tmp/main examples/lighthouse.py              # prints examples/lighthouse.txt
     tmp/main --limit 5 examples/lighthouse.py    # stops early, and lists what's undecided
+    tmp/main --to stairs examples/lighthouse.py  # also shows the route to that scene
 
 Keep the folder main.foreign beside the program. It explores at most 1,000,000 combinations of a scene and the [flags that matter](#which-flags-matter) there, unless you give another `--limit`. That many take several seconds and a few hundred megabytes if a scene offers up to about 30 choices, and the story has up to about 500 flags. With 100 they can take a gigabyte, and with 300 a minute. Each route is printed in full, so a long story with many endings, or many ways into a loop, has a very long report.
 
@@ -11,7 +12,7 @@ Keep the folder main.foreign beside the program. It explores at most 1,000,000 c
 |-|-|
 | 0 | Exploration finished, and found no problems |
 | 1 | Problems were found |
-| 2 | The command line or the story couldn't be read, or the report couldn't be written |
+| 2 | The command line or the story couldn't be read, `--to` named no written scene, or the report couldn't be written |
 | 3 | The limit was reached, with no problems found so far |
 
 ## Writing a story
@@ -48,6 +49,21 @@ A scene runs from top to bottom, and then the reader picks one of the choices th
 A condition is made of flags, `True`, `False`, `and`, `or` and `not`. Comments, a string on its own, `pass`, `...` and `global` inside a scene, and `from ... import` of `choice`, `goto`, `ending` or `say` outside the scenes are allowed, and do nothing. Anything else is refused, with its line number.
 
 To hold a place for a scene that's still to be written, give it the body `...`. It's reported as a dead end if a reader can get there.
+
+## Playing through to a scene
+`--to SCENE` adds a shortest route to that scene, just above the report's last line. It changes nothing else in the report, nor the exit code.
+
+    Route asked for:
+      stairs (line 27)
+        start: choose "Search the wreck" (line 9)
+        wreck: jumps to start
+        start: choose "Climb to the door" (line 10)
+        door: choose "Unlock the door" (line 23)
+        stairs: you are here, arriving with has_key, has_lantern
+
+Those are all the flags that are true on arrival, before the scene's own lines run. If no reader can get there, the section says `smugglers_cave (line 38) is unreachable`. If the limit was reached before the scene was seen, it says `is undecided` instead, and a higher `--limit` may find a route.
+
+The name has to be that of a written scene, capitals included. Any other is refused, and no report is printed.
 
 ## Which flags matter
 Two arrivals at a scene are the same combination if they agree on every flag that matters there. A flag matters at a scene if some way onward from the top of that scene tests it before setting it.
@@ -90,6 +106,7 @@ Each flag that matters at a scene can double its combinations. If the limit is r
 ## What's proved
 These hold for every story, as it was extracted. src/rules.stet says what a story means, with all of its flags, src/flag_rules.stet which flags matter, and src/soundness.stet what it takes for nothing to be wrong with one. The claims are on `examine` in src/findings.stet, and in src/mattering.stet, src/crowding.stet, src/soundness.stet, src/names.stet and src/main.stet.
 - **Routes.** Every route begins at the start, takes only choices whose conditions are met, and arrives at its ending, dead end or endless loop. No shorter route gets to that ending or dead end.
+- **The route asked for.** It can be followed from the start to the scene that you named, and no shorter route gets there, even at the limit. There's no route just when that scene is listed as unreachable or undecided, and the answer is then the same as the list's. Asking changes no other finding, nor the exit code. A name is refused just when no written scene has it.
 - **The way into a loop.** The route to an endless loop traps a reader at its last move and not before, and no shorter route does that on arriving at that scene. It has no moves just when the reader is trapped from the beginning. At the limit, "trapped" means in a part of the story that was all explored and has no way out. Which of several equally short routes is printed is only tested.
 - **Unreachable scenes.** A scene is called unreachable only if exploration finished and no route of any length gets there, and then every such scene that's written is listed. The same goes for choices and endings.
 - **Combinations.** The flags that are counted at a scene are exactly those that matter there. Two arrivals that are the same combination are offered the same choices, leave the same way, and are the same combination again after the same move.
@@ -99,7 +116,7 @@ These hold for every story, as it was extracted. src/rules.stet says what a stor
 - **Endless loops.** A reader who follows the route to one goes on forever, whatever they choose. If exploration finished, exactly the scenes where a reader becomes trapped are listed, once each. At the limit, they're the scenes where a reader passes into a part of the story that was all explored and has no way out.
 - **Names.** Exactly the scenes that are named but not written are listed as missing. A flag that's only set or only tested is suspected, unless it has a starting value and a scene uses it, in which case it never is. A flag is called never set or never tested only if that's true.
 - **The count.** If exploration finished, the count of problems is the number of dead ends, endless loops, missing and unreachable scenes, impossible choices and impossible endings that the story really has, plus the flags that were suspected.
-- **Exit codes.** A story gets 0 just when exploration finished and it has none of those problems. A reader can then always get to an ending, whatever they've chosen so far. It gets 1 just when the findings list a problem, even at the limit, and then it really has a fault or a flag was suspected. It gets 3 just when the limit was reached with none listed. Each comes only after the whole report was printed, for the file and the limit that you gave. If the story can't be read or the report can't be written, the code is 2.
+- **Exit codes.** A story gets 0 just when exploration finished and it has none of those problems. A reader can then always get to an ending, whatever they've chosen so far. It gets 1 just when the findings list a problem, even at the limit, and then it really has a fault or a flag was suspected. It gets 3 just when the limit was reached with none listed. Each comes only after the whole report was printed, for the file and the limit that you gave. If the story can't be read, the name given to `--to` is refused or the report can't be written, the code is 2.
 
 The proofs begin with the story that Python hands over, and end with the findings that are put into words. They're about runs that return, so they don't rule out a crash, running out of memory or a search that never ends.
 
@@ -107,6 +124,8 @@ The proofs begin with the story that Python hands over, and end with the finding
 - Extracting the story in Python, which includes noting where each flag is set and tested, and putting the findings into words. test/against_python.py has Python really run random stories, compares that with every line of the reports, and follows each printed route.
 - That of equally short ways into an endless loop, the one with the earlier choices is printed. The same script compares this with a slow model, on stories that are drawn to have loops with several ways in.
 - That of equally short routes to an ending or a dead end, the one that's printed is the one that counting every flag would give, and that combinations are explored in that order. The same script plays each story with all of its flags, and has a slow model of which ones matter.
+- That of equally short routes to the scene that you name, the one with the earlier choices is printed, and that the rest of the report is word for word what it is without `--to`. test/asked_routes.py checks both on random stories, and follows each route.
+- That the name given to `--to` is matched as Python matches names, whichever way its accents are typed.
 - That adding an `if` that only picks prose never changes the number of combinations. The same script adds some to half of its stories.
 - That `...` is read just as `pass` is.
 - Which names look alike: the "looks like" in a report, and suspecting a flag that's both set and tested. The same script compares these with a slow model.
