@@ -106,6 +106,11 @@ fn main() -> u8 {
   }
 
   // **The route is to the scene that was named,** and there's no report if that isn't written.
+  claim before names.written_scene(story, name) {
+    (last Reader.read returned extracted and extracted == story)
+      and any cli.read<Options>(_, _, _, _, _) returned options { options.to == name }
+  }
+
   claim before proofread(story, _, to) {
     any cli.read<Options>(_, _, _, _, _) returned options {
       if options.to is some(name) {
