@@ -104,21 +104,27 @@ Each flag that matters at a scene can double its combinations. If the limit is r
 - **Reset a flag that you'll use again,** as in `choice("Leave", town, has_torch=False)`, so that its old value doesn't matter on the way there.
 
 ## What's proved
-These hold for every story, as it was extracted. src/rules.stet says what a story means, with all of its flags, src/flag_rules.stet which flags matter, and src/soundness.stet what it takes for nothing to be wrong with one. The claims are on `examine` in src/findings.stet, and in src/mattering.stet, src/crowding.stet, src/soundness.stet, src/names.stet and src/main.stet.
-- **Routes.** Every route begins at the start, takes only choices whose conditions are met, and arrives at its ending, dead end or endless loop. No shorter route gets to that ending or dead end.
-- **The route asked for.** It can be followed from the start to the scene that you named, and no shorter route gets there, even at the limit. There's no route just when that scene is listed as unreachable or undecided, and the answer is then the same as the list's. Asking changes no other finding, nor the exit code. A name is refused just when no written scene has it.
-- **The way into a loop.** The route to an endless loop traps a reader at its last move and not before, and no shorter route does that on arriving at that scene. It has no moves just when the reader is trapped from the beginning. At the limit, "trapped" means in a part of the story that was all explored and has no way out. Which of several equally short routes is printed is only tested.
-- **Unreachable scenes.** A scene is called unreachable only if exploration finished and no route of any length gets there, and then every such scene that's written is listed. The same goes for choices and endings.
-- **Combinations.** The flags that are counted at a scene are exactly those that matter there. Two arrivals that are the same combination are offered the same choices, leave the same way, and are the same combination again after the same move.
-- **The limit.** Exploration stops early just when readers can reach more combinations than the limit allows. The number explored is then the limit, and otherwise it's the number that they can reach. If it stops, exactly the written scenes, choices and endings not yet seen are undecided.
-- **Most combinations.** A scene is named just when the limit was reached and some scene has more than one explored combination. None has more than it does, none that's earlier has as many, and its number is right. Its flags are exactly those that matter there and differ among them. Their order is only tested.
+The proofs begin with the story as Python has read it, and end with the findings, before they're put into words. Within those bounds, these rules hold for every story. They don't rule out a crash, running out of memory or a search that never ends.
+- **Routes.** Every route begins at the start, takes only choices whose conditions are met, and arrives where it says. No shorter route gets to that ending, that dead end or the scene that you named, even at the limit. Which of several equally short routes is printed is only tested, for loops too.
+- **`--to`.** Your scene gets a route unless the report lists it as unreachable or undecided, and then the answer says the same. Asking changes no other finding, nor the exit code. A name is accepted if a written scene has it, and refused otherwise.
+- **Unreachable scenes.** A scene is called unreachable only if exploration finished and no route of any length gets there. Every written scene like that is then listed. The same goes for choices and endings.
 - **Endings and dead ends.** Each one that was seen is listed, once. If exploration finished, that's every one that a reader can reach.
-- **Endless loops.** A reader who follows the route to one goes on forever, whatever they choose. If exploration finished, exactly the scenes where a reader becomes trapped are listed, once each. At the limit, they're the scenes where a reader passes into a part of the story that was all explored and has no way out.
-- **Names.** Exactly the scenes that are named but not written are listed as missing. A flag that's only set or only tested is suspected, unless it has a starting value and a scene uses it, in which case it never is. A flag is called never set or never tested only if that's true.
-- **The count.** If exploration finished, the count of problems is the number of dead ends, endless loops, missing and unreachable scenes, impossible choices and impossible endings that the story really has, plus the flags that were suspected.
-- **Exit codes.** A story gets 0 just when exploration finished and it has none of those problems. A reader can then always get to an ending, whatever they've chosen so far. It gets 1 just when the findings list a problem, even at the limit, and then it really has a fault or a flag was suspected. It gets 3 just when the limit was reached with none listed. Each comes only after the whole report was printed, for the file and the limit that you gave. If the story can't be read, the name given to `--to` is refused or the report can't be written, the code is 2.
+- **Endless loops.** A reader who follows the route to one is trapped: they go on forever, whatever they choose. Someone who can still get to a dead end or a missing scene doesn't count as trapped.
+  - If exploration finished, the list has exactly the scenes where a reader becomes trapped, once each. The route's last move is the one that traps them, and no shorter route does that on arriving at that scene. If they're trapped from the beginning, it has no moves.
+  - At the limit, the same is proved only of traps that were explored in full. So a loop may be missed, or the reader may really be trapped earlier than the report says.
+- **Combinations.** The flags that are counted at a scene are exactly those that matter there. Two arrivals that are the same combination are offered the same choices, leave the same way, and are the same combination again after the same move.
+- **The limit.** Exploration stops early if readers can reach more combinations than the limit allows, and otherwise it finishes. The number explored is the limit if it stops, and the number that they can reach if it finishes. If it stops, exactly the written scenes, choices and endings not yet seen are undecided.
+- **Most combinations.** This section appears only at the limit, and then whenever some scene has more than one explored combination. It names the scene with the most, or the first written of equals, and its number is right. Its flags are exactly those that matter there and differ among those combinations. Their order is only tested.
+- **Missing scenes.** Exactly the scenes that are named but not written are listed.
+- **Misspelled flags.** A flag that's only set or only tested is suspected, and so is one that no scene uses. The exception is a flag with a starting value that some scene uses, which is never suspected. "Never set" and "never tested" agree with Python's list of the lines that set and test the flag. That list is only tested, and so is the rule for suspecting a flag that's both set and tested.
+- **The count.** If exploration finished, the count of problems is the number of faults that the story really has, plus the suspected flags. A fault is a dead end, an endless loop, a missing or unreachable scene, a choice that's never offered, or an ending that's never reached.
+- **Exit codes.** A story gets 0, 1 or 3 only after its whole report was printed, for the file and the limit that you gave.
+  - It gets 0 if exploration finished with no fault and no suspected flag. A reader can then always get to an ending, whatever they've chosen so far.
+  - It gets 1 if a problem is listed, even at the limit. It then really has a fault, or a flag was suspected, which may still be spelled as you meant.
+  - It gets 3 if the limit was reached with no problem listed.
+  - It gets 2 if it can't be read, the name given to `--to` is refused, or the report can't be written.
 
-The proofs begin with the story that Python hands over, and end with the findings that are put into words. They're about runs that return, so they don't rule out a crash, running out of memory or a search that never ends.
+The claims are on `examine` in src/findings.stet, and in src/mattering.stet, src/crowding.stet, src/soundness.stet, src/names.stet and src/main.stet. They rest on src/rules.stet for what a story means, src/flag_rules.stet for which flags matter, and src/soundness.stet for what a fault is.
 
 ## What's only tested
 - Extracting the story in Python, which includes noting where each flag is set and tested, and putting the findings into words. test/against_python.py has Python really run random stories, compares that with every line of the reports, and follows each printed route.
