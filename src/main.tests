@@ -992,3 +992,19 @@ test "a missing file is reported" with scenarios {
   stderr = "proofread: \"x\": no such file or folder\n"
   expect_run("", "x", CommandResult { exit_code: 2, stderr })
 }
+
+test "a flag change that has lost its indentation is refused" with scenarios {
+  source = """
+    def start():
+        if has_key:
+            choice("Unlock", hall)
+        choice("Search", shed)
+    def shed():
+        choice("Back", start)
+    has_key = True
+    def hall(): ending("In")
+    """
+  stderr = "story.py:7: indent this flag change, or move it above the first scene "
+    + "if it's a starting value\n"
+  expect_run(source, "story.py", CommandResult { exit_code: 2, stderr })
+}
