@@ -189,6 +189,64 @@ test "whatever is added anywhere on a line, that line is pointed out" {
   expect missed == []
 }
 
+test "whichever line of a scene slips to the margin, it's pointed out, or the story is the same" {
+  line = each(
+    "lit = True",
+    "seen = True",
+    "seen = False",
+    "seen = (True); lit = False",
+    "seen = lit",
+    "if lit: seen = True",
+    "choice('Go', start, seen=True)",
+    "goto(start)",
+    "ending('Home')",
+    "say('Prose')",
+    "'Prose'",
+  )
+
+  above = "lit = False\n{each("", "def hall(): pass\n")}def start():\n  choice('Stay', start)\n"
+  below = each("", "\ndef attic(): pass")
+  slipped = Reader.read("{above}{line}{below}") catch e {
+    expect e.mistakes.all(mistake => mistake.line == above.count("\n") + 1)
+    return
+  }
+
+  expect slipped == Reader.read("{above}  {line}{below}")
+}
+
+type MarginLine = scene | prose | value(flag: u8, is_true: Bool)
+
+test "the starting values are those above the first scene, and each one below it is pointed out" (
+  above: Map<u8, Bool>,
+  below: List<MarginLine>,
+) {
+  var lines = above.map((flag, is_true) => flag_line(flag, is_true))
+  lines.push("def first(): pass")
+  var misplaced = List<Text>()
+  for at, line in below {
+    lines.push(match line {
+      :scene => "def scene{at}(): pass"
+      :prose => "'Prose'"
+      :value(flag, is_true) => flag_line(flag, is_true)
+    })
+
+    if line is :value(_, _) {
+      misplaced.push("{lines.size}: indent this flag change, or move it")
+    }
+  }
+
+  source = "{lines.join("\n")}\ndef start(): pass"
+  expect mistakes_in(source).map(mistake => copy mistake.cut_text(" above").0) == misplaced
+  if misplaced.is_empty() {
+    expect Reader.read(source).flags.map(flag => (flag.name, flag.initial else panic("no value")))
+      == above.map((flag, is_true) => ("flag{flag}", is_true))
+  }
+}
+
+fn flag_line(flag: u8, is_true: Bool) -> Text {
+  "flag{flag} = {if is_true { "True" } else { "False" }}"
+}
+
 // Python and its tools give a meaning to some comments, by their words and by where they are.
 test "whatever a comment says, and wherever it is, the story is the same" {
   source = "\n\n{spaced_story}\n  ending ( 'Été \\\\n ☃ +AGE-' )"
