@@ -17,6 +17,7 @@
 11. Adding an `if` that only picks prose never changes the number of combinations.
 12. I can follow the route to the scene that I named with `--to`, and no shorter route gets there.
 13. If I name a written scene, my report and exit code are just what they'd be without `--to`, apart from the section "Route asked for".
+14. A line at the margin below my first scene never becomes a starting value.
 
 ## Other rules
 - The "simple functions" of SPEC.md are written as README.md shows, and its "stranded" scenes are the unreachable ones.

@@ -38,6 +38,8 @@ def door():
 
 A scene runs from top to bottom, and then the reader picks one of the choices that it listed. All scenes share the same flags.
 
+Starting values go above the first scene. One anywhere below it is refused, since it looks just like a flag change that has lost its indentation.
+
 | Write | To |
 |-|-|
 | `choice("Text", scene)` | List a choice. Add changes such as `has_key=True`, which are made if the reader picks it |
@@ -136,6 +138,7 @@ The claims are on `examine` in src/findings.stet, and in src/mattering.stet, src
 - That `...` is read just as `pass` is.
 - Which names look alike: the "looks like" in a report, and suspecting a flag that's both set and tested. The same script compares these with a slow model.
 - That the story is never run, and that a line that isn't understood is refused with its number.
+- That a line at the margin below the first scene never becomes a starting value.
 - The number of problems found so far, if the limit was reached.
 - Reading the command line. A wrong one exits with 2, and `--help` with 0.
 - That a million combinations with about 30 choices each, 20,000 scenes with one ending, even if 2,000 flags matter at all of them, or 20,000 ways into one loop are explored in good time (test/large.py).

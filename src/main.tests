@@ -465,47 +465,46 @@ test "a flag that only picks prose doesn't count, but is still arrived with and 
   expect_run(source, "story.py", CommandResult { exit_code: 1, stdout })
 }
 
+const haunted_hall = """
+  def start():
+      choice("Light the lamp", hall, lit=True)
+      choice("Take the rope", hall, has_rope=True)
+      choice("Ring the bell", hall, rang=True)
+      choice("Walk in", hall)
+
+  def hall():
+      choice("Go down", cellar, has_rope=False)
+      lit = False
+      if haunted:
+          rang = False
+
+  def cellar():
+      heard = rang
+      if lit or has_rope:
+          say("You could get out.")
+      elif heard:
+          ending("Rescued")
+      ending("Lost")
+  """
+
 test "a flag that's set before it's tested doesn't count" with scenarios {
-  source = """
-    def start():
-        choice("Light the lamp", hall, lit=True)
-        choice("Take the rope", hall, has_rope=True)
-        choice("Ring the bell", hall, rang=True)
-        choice("Walk in", hall)
-
-    def hall():
-        choice("Go down", cellar, has_rope=False)
-        lit = False
-        if haunted:
-            rang = False
-
-    def cellar():
-        heard = rang
-        if lit or has_rope:
-            say("You could get out.")
-        elif heard:
-            ending("Rescued")
-        ending("Lost")
-
-    haunted = False
-    """
   stdout = """
     Exploration finished after 5 combinations of scene and flags.
 
     Endings found:
-      "Rescued" in cellar (line 18)
-        start: choose "Ring the bell" (line 4)
-        hall: choose "Go down" (line 8)
+      "Rescued" in cellar (line 20)
+        start: choose "Ring the bell" (line 6)
+        hall: choose "Go down" (line 10)
         cellar: the end
-      "Lost" in cellar (line 19)
-        start: choose "Light the lamp" (line 2)
-        hall: choose "Go down" (line 8)
+      "Lost" in cellar (line 21)
+        start: choose "Light the lamp" (line 4)
+        hall: choose "Go down" (line 10)
         cellar: the end
 
     No problems found.
 
     """
-  expect_run(source, "story.py", CommandResult { stdout })
+  expect_run("haunted = False\n\n{haunted_hall}", "story.py", CommandResult { stdout })
 }
 
 test "a flag counts if a written way tests it, even one that no reader takes" with scenarios {
@@ -1006,5 +1005,12 @@ test "a flag change that has lost its indentation is refused" with scenarios {
     """
   stderr = "story.py:7: indent this flag change, or move it above the first scene "
     + "if it's a starting value\n"
+  expect_run(source, "story.py", CommandResult { exit_code: 2, stderr })
+}
+
+test "a starting value below the scenes is refused, even if it's false" with scenarios {
+  stderr = "story.py:21: indent this flag change, or move it above the first scene "
+    + "if it's a starting value\n"
+  source = "{haunted_hall}\n\nhaunted = False\n"
   expect_run(source, "story.py", CommandResult { exit_code: 2, stderr })
 }

@@ -96,6 +96,9 @@ class StoryReader:
             case ast.FunctionDef():
                 self.scene(node)
             case ast.Assign([ast.Name(name)], ast.Constant(bool(value))):
+                if self.current_scene is not None:
+                    message = "indent this flag change, or move it above the first scene if it's a starting value"
+                    raise Misread(node, message)
                 number = self.flag_number(name)
                 if self.flags[number].initial is not None:
                     raise Misread(node, f"the flag {name} already has a starting value")

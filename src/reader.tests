@@ -263,6 +263,11 @@ test "whatever a comment says, and wherever it is, the story is the same" {
   }
 }
 
+test "a flag can't have two starting values" {
+  expect mistakes_in("lit = True\nlit = False\ndef start(): pass")
+    == ["2: the flag lit already has a starting value"]
+}
+
 test "the lines of a scene that's written twice are read too" {
   expect mistakes_in("def start(): pass\ndef start():\n  goto()")
     == ["2: the scene start is already written on line 1", "3: expected goto(scene)"]

@@ -33,10 +33,11 @@ class DrawnStory:
             for number in range(rng.choice([0, 0, 0, 61, 125])):
                 self.starting_value(f"extra{number}")
 
-        parts = [(self.scene, name) for name in written]
-        parts += [(self.starting_value, flag) for flag in self.cast if is_careful or rng.random() < 0.3]
-        for write, name in rng.sample(parts, len(parts)):
-            write(name)
+        for flag in rng.sample(self.cast, len(self.cast)):
+            if is_careful or rng.random() < 0.3:
+                self.starting_value(flag)
+        for name in rng.sample(written, len(written)):
+            self.scene(name)
 
     def begin(self, rng):
         self.rng, self.lines = rng, []
