@@ -49,7 +49,7 @@ pub spec fn steps_reach(steps: [Step], at: Int, goal: Goal, flag: Size) -> Bool 
 
 pub spec fn step_reaches(step: Step, goal: Goal, flag: Size) -> Bool {
   match step {
-    :assign(changed, value) => is_test_in(goal, value) or (goal is :bottom and changed != flag)
+    :assign(changed, value, _) => is_test_in(goal, value) or (goal is :bottom and changed != flag)
     :branch(arms) => arms_reach(arms, 0, goal, flag)
     :offer(choice) => goal == :offer(choice) or goal is :bottom
     :jump(scene) => goal == :jump(scene)

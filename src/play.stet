@@ -79,7 +79,7 @@ fn Turn.run_step(edit self, step: Step) {
   claim @reading() == after_step(step, (old self).reading())
 
   match step {
-    :assign(flag, value) => @flags.set(flag, holds(value, @flags))
+    :assign(flag, value, _) => @flags.set(flag, holds(value, @flags))
     :branch(arms) => @run_branch(arms)
     :offer(choice) => @offered.push(choice)
     :jump(scene) => @depart(:jump(scene))

@@ -6,7 +6,7 @@ import warnings
 from contextlib import suppress
 from types import EllipsisType
 
-from stet import Arm, Change, Choice, Condition, Ending, Flag, Mistake, Scene, Step, Story, Unreadable
+from stet import Arm, Assignment, Change, Choice, Condition, Ending, Flag, Mistake, Scene, Step, Story, Unreadable
 
 # Prose with a stray backslash makes the parser print a warning.
 warnings.simplefilter("ignore")
@@ -64,7 +64,7 @@ class StoryReader:
     def __init__(self):
         self.scenes, self.scene_numbers = [], {}
         self.flags, self.flag_numbers = [], {}
-        self.choices, self.endings, self.mistakes = [], [], []
+        self.choices, self.endings, self.assignments, self.mistakes = [], [], [], []
         self.current_scene = None
 
     def read(self, module):
@@ -79,7 +79,7 @@ class StoryReader:
             self.mistakes.append(Mistake(None, "the story needs a scene named start"))
         if self.mistakes:
             raise Unreadable(self.mistakes)
-        return Story(self.scenes, self.flags, self.choices, self.endings, self.scene_numbers["start"])
+        return Story(self.scenes, self.flags, self.choices, self.endings, self.assignments, self.scene_numbers["start"])
 
     def read_each(self, nodes, read_one):
         """Carries on after a mistake, so that one run points out all of them."""
@@ -127,7 +127,9 @@ class StoryReader:
         """Returns None for a statement that has no effect on where the reader can go."""
         match node:
             case ast.Assign([ast.Name(name)], value):
-                return Step.assign(self.flag_set(name, node), self.condition(value))
+                flag = self.flag_set(name, node)
+                self.assignments.append(Assignment(flag, self.current_scene, node.lineno))
+                return Step.assign(flag, self.condition(value), len(self.assignments) - 1)
             case ast.If():
                 return Step.branch(self.read_each(split_if(node), self.arm))
             case ast.Expr(ast.Call(ast.Name(name)) as call) if name in USAGE:

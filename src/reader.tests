@@ -1,5 +1,5 @@
 // These tests call the real Python, in its sandbox.
-import ./story { Arm, Change, Choice, Ending, Flag, Scene }
+import ./story { Arm, Assignment, Change, Choice, Ending, Flag, Scene }
 
 fn mistakes_in(source: [u8]) -> List<Text> {
   _ = Reader.read(source) catch e {
@@ -34,7 +34,7 @@ test "choices, flag changes and jumps are extracted" {
     Arm { condition: :otherwise, steps: [:jump(2)] },
   ]
 
-  steps: List<story.Step> = [:assign(1, :negated(:flag(0))), :branch(arms)]
+  steps: List<story.Step> = [:assign(1, :negated(:flag(0)), 0), :branch(arms)]
   expect story.start == 1
   expect story.scenes == [
     Scene { name: "cave", line: 3, is_written: true, steps: [:end(0)] },
@@ -48,6 +48,7 @@ test "choices, flag changes and jumps are extracted" {
   changes: List<Change> = [Change { flag: 0, value: false }]
   expect story.choices == [Choice { label: "Enter", scene: 1, line: 10, target: 0, changes }]
   expect story.endings == [Ending { title: "Home", scene: 0, line: 3 }]
+  expect story.assignments == [Assignment { flag: 1, scene: 1, line: 8 }]
 }
 
 test "an else is told from an elif that's always met" {

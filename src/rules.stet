@@ -36,7 +36,7 @@ pub spec fn after_step(step: Step, now: Reading) -> Reading {
   claim if now.departure is none { result.is_consistent() }
 
   match step {
-    :assign(flag, value) => Reading {
+    :assign(flag, value, _) => Reading {
       ..now,
       flags: now.flags.changed(flag, is_met(value, now.flags)),
     }

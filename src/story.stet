@@ -1,11 +1,12 @@
-// A story as it was written. Scenes, flags, choices and endings refer to each other by their
-// positions in the Story's lists.
+// A story as it was written. Scenes, flags, choices, endings and assignments refer to each other by
+// their positions in the Story's lists.
 
 pub data Story {
   scenes: List<Scene>,
   flags: List<Flag>,
   choices: List<Choice>,
   endings: List<Ending>,
+  assignments: List<Assignment>,
   start: Size,
 }
 
@@ -21,8 +22,11 @@ pub data Choice { label: Text, scene: Size, line: Size, target: Size, changes: L
 pub data Change { flag: Size, value: Bool }
 pub data Ending { title: Text, scene: Size, line: Size }
 
+// A `flag = condition` in a scene. They're numbered in written order.
+pub data Assignment { flag: Size, scene: Size, line: Size }
+
 pub type Step =
-  | assign(flag: Size, value: Condition)
+  | assign(flag: Size, value: Condition, assignment: Size)
   | branch(arms: List<Arm>)
   | offer(choice: Size)
   | jump(scene: Size)

@@ -19,7 +19,9 @@ from drawn_story import START, DrawnMaze, DrawnStory
 IMPOSSIBLE = ["Unreachable scenes", "Choices that can never be offered", "Endings that can never be reached"]
 UNDECIDED = ["Undecided scenes", "Undecided choices", "Undecided endings"]
 MOST, MISSING, MISSPELLED = "Most combinations", "Missing scenes", "Flags that look misspelled"
+NEVER_MADE = "Flag changes that can never be made"
 FATES = {"Endings found": "the end", "Dead ends": "no way on", "Endless loops": "goes round forever from here"}
+HEADINGS = [MOST, *FATES, *IMPOSSIBLE, *UNDECIDED, MISSING, NEVER_MADE, MISSPELLED]
 
 # Kinds of route into an endless loop that the stories have to try.
 LONG_WAY_IN = "a way in that's longer than a route through the trap"
@@ -160,6 +162,7 @@ def expected_sections(story, turns, limit):
     ]
     without_routes = dict(zip(IMPOSSIBLE if explored == turns else UNDECIDED, unseen))
     without_routes |= {MISSING: spelling_model.missing_scenes(story), MISSPELLED: spelling_model.suspect_flags(story)}
+    without_routes[NEVER_MADE] = mattering_model.changes_never_made(story.lines)
     without_routes[MOST] = [] if explored == turns else most_combinations(story, explored)
     sections |= {heading: dict.fromkeys(entries, []) for heading, entries in without_routes.items()}
     return {heading: entries for heading, entries in sections.items() if entries}
@@ -230,7 +233,8 @@ def check(story, turns, limit):
         tried.add(FEWER if count <= limit else FEWER_AT_LIMIT)
 
     assert sections.keys() == expected.keys(), (list(sections), list(expected))
-    assert MOST not in list(sections)[1:]
+    assert list(sections) == sorted(sections, key=HEADINGS.index)
+    assert list(sections.get(NEVER_MADE, [])) == list(expected.get(NEVER_MADE, []))
     for heading, entries in sections.items():
         assert entries.keys() == expected[heading].keys(), (heading, entries.keys() ^ expected[heading].keys())
         for entry, route in entries.items():
@@ -306,7 +310,7 @@ def main(story_count):
             check_that_prose_is_free(story, turns)
 
     misuses = ["is set but never tested", "is tested but never set", "is named but never written"]
-    wanted = [*FATES, *IMPOSSIBLE, *UNDECIDED, MOST, MISSING, MISSPELLED, *misuses]
+    wanted = [*HEADINGS, *misuses]
     wanted += [f"{complaint}, and looks like" for complaint in [*misuses, "is both set and tested"]]
     wanted += [f"exit code {code}" for code in [0, 1, 3]]
     wanted += [LONG_WAY_IN, LONG_WAY_IN_AT_LIMIT, OTHER_FLAGS, FEWER, FEWER_AT_LIMIT]

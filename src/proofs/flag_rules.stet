@@ -206,7 +206,7 @@ proof fn step_runs_alike(step: Step, a: Reading, b: Reading) {
     }
   }
 
-  if step is :assign(_, value) { is_met_alike(value, a.flags, b.flags) }
+  if step is :assign(_, value, _) { is_met_alike(value, a.flags, b.flags) }
   if step is :branch(arms) { arms_run_alike(arms, 0, a, b) }
 }
 
