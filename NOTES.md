@@ -18,6 +18,7 @@
 12. I can follow the route to the scene that I named with `--to`, and no shorter route gets there.
 13. If I name a written scene, my report and exit code are just what they'd be without `--to`, apart from the section "Route asked for".
 14. A line at the margin below my first scene never becomes a starting value.
+15. A flag change is listed as never made exactly when no way gets to it, and my story then never gets exit code 0 or 3.
 
 ## Other rules
 - The "simple functions" of SPEC.md are written as README.md shows, and its "stranded" scenes are the unreachable ones.
@@ -29,7 +30,8 @@
 - "Arriving with" gives every flag that's true at the end of the printed route, whether it matters there or not.
 - "Route asked for" is the last section, and isn't a problem. Of equally short routes, it has the one that takes the earlier listed choice at the first place where they differ. `--to` explores no more and no less, so at the limit it has a route just if the scene was seen.
 - `--to` takes the name of a written scene, capitals included, and refuses any other before exploring. A story that can't be read has its mistakes reported instead. Two spellings that Python reads as one name, such as an accent that's typed with its letter or after it, are one name here too. If `--to` is given twice, the last one counts.
-- For spelling, a test that only picks prose is still a test.
+- For spelling, a test that only picks prose is still a test, and a flag change that's never made still sets its flag and tests those in its condition.
+- "Flag changes that can never be made" follows "Missing scenes", and is in written order. Each change is one problem, even if two on one line read the same.
 - Every route is printed in full, so that a writer can follow it without looking elsewhere.
 - A dead end is a scene that a reader can arrive at with no choice, jump or ending. A scene is listed once, with a shortest route, however many combinations of flags get stuck there.
 - Endless loops have their own heading, apart from dead ends. A loop is named by each scene where a reader can become trapped. One that can lead to a dead end, a missing scene or an unexplored combination isn't a trap, and isn't reported.

@@ -48,6 +48,7 @@ def lamp_room():
 
 def dawn():
     ending("A long night")
+    has_oil = False
 
 
 def marsh():

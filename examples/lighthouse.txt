@@ -27,7 +27,7 @@ Dead ends:
     cellar: no way on, arriving with has_key, has_lantern
 
 Endless loops:
-  marsh (line 53)
+  marsh (line 54)
     start: choose "Wade into the marsh" (line 11)
     marsh: goes round forever from here, arriving with no flags
 
@@ -43,8 +43,11 @@ Endings that can never be reached:
 Missing scenes:
   balcony (line 46) is named but never written
 
+Flag changes that can never be made:
+  has_oil in dawn (line 51)
+
 Flags that look misspelled:
   has_lantern (line 17) is set but never tested, and looks like has_lantren
   has_lantren (line 34) is tested but never set, and looks like has_lantern
 
-8 problems found.
+9 problems found.

@@ -1,4 +1,5 @@
 // Everything that the proofreader has to say about a story, before it's put into words.
+import ./assignments
 import ./crowding { Crowd, largest_crowd }
 import ./loops {
   entrances_are_points_of_no_return, every_trap_is_entered, is_entrance, is_shortest_way_in,
@@ -32,6 +33,7 @@ pub data Findings {
   impossible: Unseen,
   undecided: Unseen,
   missing_scenes: List<MissingScene>,
+  never_made: List<Size>,
   suspect_flags: List<SuspectFlag>,
   asked: Asked?,
 }
@@ -157,6 +159,7 @@ pub fn examine(story: Story, limit: Limit, to: Size?) -> Findings {
   claim every found in result.endless_loops { found.number < story.scenes.size }
   claim result.impossible.is_part_of(story) and result.undecided.is_part_of(story)
   claim result.missing_scenes == names.missing_scenes(story)
+  claim result.never_made == assignments.never_made(story)
   claim result.suspect_flags == names.suspect_flags(story)
 
   survey = Survey.of(explore(story, limit))
@@ -198,6 +201,7 @@ pub fn examine(story: Story, limit: Limit, to: Size?) -> Findings {
     impossible: with_verdict(survey, :impossible),
     undecided: with_verdict(survey, :undecided),
     missing_scenes: names.missing_scenes(story),
+    never_made: assignments.never_made(story),
     suspect_flags: names.suspect_flags(story),
     asked: to.map(scene => Asked { scene, answer: answer_for(survey, scene) }),
   }
@@ -377,6 +381,7 @@ pub spec fn Findings.lists_a_problem(self) -> Bool {
     and @endless_loops.is_empty()
     and @impossible == Unseen { scenes: [], choices: [], endings: [] }
     and @missing_scenes.is_empty()
+    and @never_made.is_empty()
     and @suspect_flags.is_empty())
 }
 
@@ -386,5 +391,6 @@ pub fn Findings.problem_count(self) -> Int {
     + @endless_loops.size
     + @impossible.size()
     + @missing_scenes.size
+    + @never_made.size
     + @suspect_flags.size
 }

@@ -147,6 +147,7 @@ test "any one problem is enough for exit code 1" with scenarios {
     ("Choices that can never be offered", "def start():\n  ending('')\n  choice('', start)"),
     ("Endings that can never be reached", "def start():\n  ending('')\n  ending('')"),
     ("Missing scenes", "def start(): goto(attic)"),
+    ("Flag changes that can never be made", "def start():\n  ending('')\n  lit = not lit"),
     ("Flags that look misspelled", "def start():\n  lit = True\n  ending('')"),
   )
 

@@ -4,7 +4,7 @@ import ./crowding { Crowd }
 import ./findings { Asked, Findings, Reached, Unseen }
 import ./names { MissingScene, SuspectFlag, Suspicion }
 import ./play { Move, Position }
-import ./story { Story }
+import ./story { Assignment, Story }
 
 pub fn render(story: Story, found: Findings) -> Text {
   crowds: List<Text> = if found.crowd is some(crowd) { [crowd_entry(story, crowd)] } else { [] }
@@ -36,6 +36,10 @@ pub fn render(story: Story, found: Findings) -> Text {
       ("Undecided scenes", "Undecided choices", "Undecided endings"),
     ),
     section("Missing scenes", found.missing_scenes.map(missing => missing_entry(story, missing))),
+    section(
+      "Flag changes that can never be made",
+      found.never_made.map(number => assignment_entry(story, number)),
+    ),
     section("Flags that look misspelled", found.suspect_flags.map(flag => flag_entry(story, flag))),
     section("Route asked for", asked),
     "\n{summary(found)}\n",
@@ -93,6 +97,11 @@ fn missing_entry(story: Story, missing: MissingScene) -> Text {
   entry = "{scene_entry(story, missing.scene)} is named but never written"
   other = missing.resembles else return entry
   "{entry}, and looks like {story.scenes[other].name}"
+}
+
+fn assignment_entry(story: Story, number: Size) -> Text {
+  Assignment { flag, scene, line } = story.assignments[number]
+  "{story.flags[flag].name} in {story.scenes[scene].name} (line {line})"
 }
 
 table complaint(suspicion: Suspicion) -> Str {

@@ -1,4 +1,5 @@
 // What the count of problems says about a story. Only claims use this module.
+import ./assignment_rules { has_change_never_made, is_never_made }
 import ./findings { examine }
 import ./play { Position, opening }
 import ./rules {
@@ -22,6 +23,7 @@ pub spec fn is_sound(story: Story, start: Position) -> Bool {
     and (every choice in 0..story.choices.size { can_happen(story, start, :offer(choice)) })
     and (every ending in 0..story.endings.size { can_happen(story, start, :end(ending)) })
     and is_free_of_traps(story, start)
+    and not has_change_never_made(story)
 }
 
 // Whether a reader can still get to an ending, whatever they've chosen so far.
@@ -47,6 +49,7 @@ pub spec fn fault_count(story: Story, start: Position) -> Int {
     + scenes.count(scene => is_unreachable(story, start, scene))
     + range_list(0, story.choices.size).count(choice => is_never_offered(story, start, choice))
     + range_list(0, story.endings.size).count(ending => is_never_reached(story, start, ending))
+    + range_list(0, story.assignments.size).count(assignment => is_never_made(story, assignment))
 }
 
 spec fn is_dead_end(story: Story, start: Position, scene: Int) -> Bool {
@@ -100,6 +103,9 @@ pub proof fn problems_are_real(story: Story, limit: Limit, to: Size?) {
     }
 
     prove if found.missing_scenes.size > 0 { not is_sound(story, start) }
+    prove if found.never_made.size > 0 {
+      is_never_made(story, found.never_made[0]) and not is_sound(story, start)
+    }
   }
 }
 
@@ -158,6 +164,11 @@ pub proof fn problems_are_counted(story: Story, limit: Limit, to: Size?) {
       found.impossible.endings,
       story.endings.size,
       ending => is_never_reached(story, start, ending),
+    )
+    size_is_count(
+      found.never_made,
+      story.assignments.size,
+      assignment => is_never_made(story, assignment),
     )
   }
 }
