@@ -120,7 +120,7 @@ The proofs begin with the story as Python has read it, and end with the findings
 - **The limit.** Exploration stops early if readers can reach more combinations than the limit allows, and otherwise it finishes. The number explored is the limit if it stops, and the number that they can reach if it finishes. If it stops, exactly the written scenes, choices and endings not yet seen are undecided.
 - **Most combinations.** This section appears only at the limit, and then whenever some scene has more than one explored combination. It names the scene with the most, or the first written of equals, and its number is right. Its flags are exactly those that matter there and differ among those combinations. Their order is only tested.
 - **Missing scenes.** Exactly the scenes that are named but not written are listed.
-- **Flag changes.** A `flag = condition` is listed as never made exactly when no way gets to it, once, and the story then gets exit code 1, even at the limit. The flag, scene and line that are given for it, and that the list is in written order, are only tested.
+- **Flag changes.** A `flag = condition` is listed as never made exactly when no way gets to it, once, and the story then gets exit code 1, even at the limit. No reader makes a change that's listed, whatever flags they arrive with. The flag, scene and line that are given for it, and that the list is in written order, are only tested.
 - **Misspelled flags.** A flag that's only set or only tested is suspected, and so is one that no scene uses. The exception is a flag with a starting value that some scene uses, which is never suspected. "Never set" and "never tested" agree with Python's list of the lines that set and test the flag. That list is only tested, and so is the rule for suspecting a flag that's both set and tested.
 - **The count.** If exploration finished, the count of problems is the number of faults that the story really has, plus the suspected flags. A fault is a dead end, an endless loop, a missing or unreachable scene, a choice that's never offered, an ending that's never reached, or a flag change that no way gets to.
 - **Exit codes.** A story gets 0, 1 or 3 only after its whole report was printed, for the file and the limit that you gave.
@@ -129,7 +129,7 @@ The proofs begin with the story as Python has read it, and end with the findings
   - It gets 3 if the limit was reached with no problem listed.
   - It gets 2 if it can't be read, the name given to `--to` is refused, or the report can't be written.
 
-The claims are on `examine` in src/findings.stet, and in src/mattering.stet, src/crowding.stet, src/assignments.stet, src/soundness.stet, src/names.stet and src/main.stet. They rest on src/rules.stet for what a story means, src/flag_rules.stet for which flags matter, src/assignment_rules.stet for which flag changes a way gets to, and src/soundness.stet for what a fault is.
+The claims are on `examine` in src/findings.stet, and in src/mattering.stet, src/crowding.stet, src/assignments.stet, src/assignment_rules.stet, src/soundness.stet, src/names.stet and src/main.stet. They rest on src/rules.stet for what a story means, src/flag_rules.stet for which flags matter, src/assignment_rules.stet for which flag changes a way gets to, and src/soundness.stet for what a fault is.
 
 ## What's only tested
 - Extracting the story in Python, which includes noting where each flag is set and tested, and putting the findings into words. test/against_python.py has Python really run random stories, compares that with every line of the reports, and follows each printed route.
