@@ -1095,3 +1095,65 @@ test "flag changes that are never made are listed at the limit too" with scenari
     """
   expect_run(source, "--limit 2 --to cellar story.py", CommandResult { exit_code: 1, stdout })
 }
+
+test "a repeated typo doesn't get the right spelling blamed" with scenarios {
+  source = """
+    def start():
+        has_key = True
+        if has_kye: say("It glints.")
+        if has_kye: say("It's cold.")
+        if has_kye: say("It's heavy.")
+        if has_key: ending("In")
+    """
+  stdout = """
+    Exploration finished after 1 combination of scene and flags.
+
+    Endings found:
+      "In" in start (line 6)
+        start: the end
+
+    Flags that look misspelled:
+      has_kye (line 3) is tested but never set, and looks like has_key
+
+    1 problem found.
+
+    """
+  expect_run(source, "story.py", CommandResult { exit_code: 1, stdout })
+}
+
+test "an unused starting value gets no flag blamed, and the others are still compared"
+    with scenarios {
+  source = """
+    has_lmap = False
+    def start():
+        choice("Take the lamp", hall, has_lamp=True)
+        choice("Take the rope", hall, has_rope=True)
+        choice("Take the cord", hall, has_roep=True)
+    def hall():
+        if has_lamp: ending("Lit")
+        if has_rope: ending("Tied")
+        if has_roep: ending("Bound")
+    """
+  stdout = """
+    Exploration finished after 4 combinations of scene and flags.
+
+    Endings found:
+      "Lit" in hall (line 7)
+        start: choose "Take the lamp" (line 3)
+        hall: the end
+      "Tied" in hall (line 8)
+        start: choose "Take the rope" (line 4)
+        hall: the end
+      "Bound" in hall (line 9)
+        start: choose "Take the cord" (line 5)
+        hall: the end
+
+    Flags that look misspelled:
+      has_lmap (starting value) is set but never tested, and looks like has_lamp
+      has_roep (line 5) is both set and tested, and looks like has_rope
+
+    2 problems found.
+
+    """
+  expect_run(source, "story.py", CommandResult { exit_code: 1, stdout })
+}
