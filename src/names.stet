@@ -33,6 +33,15 @@ pub fn suspect_flags(story: Story) -> List<SuspectFlag> {
     }
   }
 
+  // The harm: a flag in full use is blamed for looking like one that's never set or never tested.
+  claim every suspect in result {
+    every other in result {
+      if suspect.suspicion is :near_duplicate and suspect.resembles == other.flag {
+        other.suspicion is :near_duplicate
+      }
+    }
+  }
+
   spellings = story.flags.map(flag => Spelling.of(flag.name))
   var suspects = List<SuspectFlag>()
   for number, flag in story.flags {

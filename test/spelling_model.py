@@ -47,6 +47,10 @@ def suspect_flags(story):
     def digits(flag):
         return [char for char in flag if char.isdigit()]
 
+    def is_never_set_or_tested(flag):
+        """Whether the report says so."""
+        return not (story.set_on[flag] and story.tested_on[flag] if story.flags[flag] is None else uses(flag))
+
     entries = []
     for flag, starting_value in story.flags.items():
         if not uses(flag):
@@ -54,6 +58,7 @@ def suspect_flags(story):
         elif starting_value is None:
             place = f"{flag} (line {min(uses(flag))})"
             originals = [other for other in order if rank(other) > rank(flag) and digits(other) == digits(flag)]
+            originals = [other for other in originals if not is_never_set_or_tested(other)]
             if not story.tested_on[flag]:
                 entries.append(f"{place} is set but never tested{likeness(flag, order)}")
             elif not story.set_on[flag]:
