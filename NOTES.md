@@ -19,6 +19,7 @@
 13. If I name a written scene, my report and exit code are just what they'd be without `--to`, apart from the section "Route asked for".
 14. A line at the margin below my first scene never becomes a starting value.
 15. A flag change is listed as never made exactly when no way gets to it, and my story then never gets exit code 0 or 3.
+16. A flag that's both set and tested is never blamed for resembling one that's reported as never set or never tested.
 
 ## Other rules
 - The "simple functions" of SPEC.md are written as README.md shows, and its "stranded" scenes are the unreachable ones.
@@ -39,7 +40,7 @@
 - A missing scene is one that's named but has no function. It's reported wherever it's named, even on a line that no reader reaches, and never as a dead end, unreachable or undecided.
 - Each `ending(...)` is an ending of its own, even if two have the same title.
 - The choices and endings of an unreachable scene are listed too, and each counts as a problem. What's undecided doesn't count.
-- A flag looks misspelled if it's tested but never set, or set but never tested. So does one that's within a typo of a better established flag with the same digits: one with a starting value, or else a commoner or an earlier one.
+- A flag looks misspelled if it's tested but never set, or set but never tested. So does one that's within a typo of a better established flag with the same digits: one with a starting value, or else a commoner or an earlier one. A flag that's reported as never set or never tested, even an unused starting value, is never the better established one.
 - A flag with a starting value is never suspected, unless no scene uses it. That's how to keep both `door_a` and `door_b`.
 - Names are compared without capitals and underscores. "Looks like" allows no typo up to 3 characters, one up to 7, and two beyond that, going by the longer name. It names the closest match, or the earliest of equals.
 - A story is read as UTF-8. A comment such as `# coding: latin-1` only counts in a file that isn't UTF-8. Without one, such a file is refused at its first bad byte, even if that's in a comment.

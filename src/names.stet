@@ -78,7 +78,9 @@ spec fn is_fair(flags: [Flag], suspect: SuspectFlag) -> Bool {
     and match suspect.suspicion {
       :never_set => flag.set_on.is_empty() and not flag.tested_on.is_empty()
       :never_tested => flag.tested_on.is_empty()
-      :near_duplicate => not is_half_used(flag) and suspect.resembles is not none
+      :near_duplicate => not is_half_used(flag)
+        and suspect.resembles is some(original)
+        and not is_half_used(flags[original])
     }
 }
 
@@ -112,12 +114,15 @@ fn misuse_of(flag: Flag) -> Suspicion? {
 fn mentions(flag: Flag) -> Int { flag.set_on.size + flag.tested_on.size }
 
 // Two writers may each set and test their own spelling of one flag. The one with a starting value,
-// or else the commoner or the earlier, is the original. Numbered flags are meant to look alike.
+// or else the commoner or the earlier, is the original, unless it's misused. Numbered flags are
+// meant to look alike.
 fn original_of(flags: [Flag], spellings: [Spelling], number: Size) -> Size? {
   closest(spellings, number, 1, other => {
     is_established = flags[other].initial is not none
       or (mentions(flags[other]), -other) > (mentions(flags[number]), -number)
-    is_established and spellings[other].digits == spellings[number].digits
+    is_established
+      and misuse_of(flags[other]) is none
+      and spellings[other].digits == spellings[number].digits
   })
 }
 

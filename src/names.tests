@@ -36,6 +36,12 @@ test "of two spellings that are both in use, the less established one is suspect
   expect suspects_among("", ["clé_or", "cle_or"]) == ["cle_or near_duplicate like clé_or"]
 }
 
+test "a closer flag that's never set doesn't hide one that's in full use" {
+  lines = ["if hasRope or hasRope or hasRope: has_ropes = has_ropes", "has_rope = has_rope"]
+  expect suspects("", lines)
+    == ["hasRope never_set like has_rope", "has_rope near_duplicate like has_ropes"]
+}
+
 test "numbered, short and vouched-for flags may look alike" {
   expect suspects_among("", ["door1", "door2", "wet", "met"]).is_empty()
   expect suspects_among("door_a = False\ndoor_b = False", ["door_a", "door_b"]).is_empty()
