@@ -325,6 +325,7 @@ test "the way in is shown at the limit too" with scenarios {
         lane: choose "Walk on" (line 6)
         inn: choose "Open the trapdoor" (line 9)
         tunnel: goes round forever from here, arriving with no flags
+      The limit was reached, so a reader may be trapped earlier than shown.
 
     Undecided scenes:
       home (line 21)
@@ -1156,4 +1157,35 @@ test "an unused starting value gets no flag blamed, and the others are still com
 
     """
   expect_run(source, "story.py", CommandResult { exit_code: 1, stdout })
+}
+
+test "at the limit, the endless loops end with a warning" with scenarios {
+  source = """
+    def start():
+        choice("Left", left)
+        choice("Right", right)
+        choice("On", lane)
+    def left(): goto(left)
+    def right(): goto(right)
+    def lane(): goto(left)
+    """
+  stdout = """
+    Exploration stopped at the limit of 3 combinations of scene and flags.
+
+    Endless loops:
+      left (line 5)
+        start: choose "Left" (line 2)
+        left: goes round forever from here, arriving with no flags
+      right (line 6)
+        start: choose "Right" (line 3)
+        right: goes round forever from here, arriving with no flags
+      The limit was reached, so a reader may be trapped earlier than shown.
+
+    Undecided scenes:
+      lane (line 7)
+
+    2 problems found so far. Raise --limit to explore the rest.
+
+    """
+  expect_run(source, "--limit 3 story.py", CommandResult { exit_code: 1, stdout })
 }
