@@ -22,11 +22,13 @@ MOST, MISSING, MISSPELLED = "Most combinations", "Missing scenes", "Flags that l
 NEVER_MADE = "Flag changes that can never be made"
 FATES = {"Endings found": "the end", "Dead ends": "no way on", "Endless loops": "goes round forever from here"}
 HEADINGS = [MOST, *FATES, *IMPOSSIBLE, *UNDECIDED, MISSING, NEVER_MADE, MISSPELLED]
+WARNING = "\n  The limit was reached, so a reader may be trapped earlier than shown."
 
 # Kinds of route into an endless loop that the stories have to try.
 LONG_WAY_IN = "a way in that's longer than a route through the trap"
 LONG_WAY_IN_AT_LIMIT = "such a way in, at the limit"
 OTHER_FLAGS = "a way in that ends with other flags than the scene's nearest trap"
+TRAPPED_EARLIER = "a route that's really trapped before its last move"
 
 # Ways to leave out flags that the stories have to try.
 FEWER = "fewer combinations than positions"
@@ -226,9 +228,12 @@ def check(story, turns, limit):
     """Returns what the run tried."""
     run = proofread(story.lines, limit)
     extent, *blocks, summary = run.stdout.split("\n\n")
-    sections, expected = parse_sections(blocks), expected_sections(story, turns, limit)
+    warned = [block.split(":")[0] for block in blocks if block.endswith(WARNING)]
+    sections = parse_sections(block.removesuffix(WARNING) for block in blocks)
+    expected = expected_sections(story, turns, limit)
     trapped, tried = trapped_positions(turns, limit), set()
     count = combination_count(turns)
+    really_trapped = trapped_positions(turns, count)
     if len(explored_turns(turns, limit)) > min(count, limit):
         tried.add(FEWER if count <= limit else FEWER_AT_LIMIT)
 
@@ -245,6 +250,9 @@ def check(story, turns, limit):
             if heading == "Endless loops":
                 assert end in expected[heading][entry] and trapped.isdisjoint(before), entry
                 assert places == ways_in(turns, trapped)[end[0]], entry
+                if not really_trapped.isdisjoint(before):
+                    assert warned, f"{entry} is blamed on the wrong move, with no warning"
+                    tried.add(TRAPPED_EARLIER)
                 if len(before) > turns[end].distance:
                     tried.add(LONG_WAY_IN if count <= limit else LONG_WAY_IN_AT_LIMIT)
                 if end != expected[heading][entry][0]:
@@ -252,6 +260,7 @@ def check(story, turns, limit):
             else:
                 assert end == expected[heading][entry][0] and len(before) == turns[end].distance, entry
 
+    assert warned == (["Endless loops"] if count > limit and "Endless loops" in expected else []), warned
     problems = problems_in(expected)
     total = counted(len(problems), "problem") if problems else "No problems"
     if count <= limit:
@@ -313,7 +322,7 @@ def main(story_count):
     wanted = [*HEADINGS, *misuses]
     wanted += [f"{complaint}, and looks like" for complaint in [*misuses, "is both set and tested"]]
     wanted += [f"exit code {code}" for code in [0, 1, 3]]
-    wanted += [LONG_WAY_IN, LONG_WAY_IN_AT_LIMIT, OTHER_FLAGS, FEWER, FEWER_AT_LIMIT]
+    wanted += [LONG_WAY_IN, LONG_WAY_IN_AT_LIMIT, OTHER_FLAGS, TRAPPED_EARLIER, FEWER, FEWER_AT_LIMIT]
     assert set(tried) == set(wanted), f"the stories didn't try every kind of finding: {set(tried) ^ set(wanted)}"
 
 
