@@ -11,7 +11,7 @@
 5. My story is never run.
 6. A line that the proofreader doesn't understand is pointed out to me, and never skipped.
 7. Exit code 0 means that exploration finished and nothing is wrong. Every problem is counted, once.
-8. If I follow the route to an endless loop, its last move is the one that traps me, and no shorter route traps me on arriving at that scene. If I'm trapped from the beginning, it has no moves.
+8. If exploration finished and I follow the route to an endless loop, its last move is the one that traps me, and no shorter route traps me on arriving at that scene. If I'm trapped from the beginning, it has no moves. At the limit, I'm warned that a reader may be trapped earlier than shown.
 9. A story gets the same report and exit code whether its empty parts are written `...` or `pass`.
 10. If exploration finishes, my report and exit code are just what they'd be if every flag counted and there were no limit, apart from the count in the first line.
 11. Adding an `if` that only picks prose never changes the number of combinations.
@@ -36,6 +36,7 @@
 - Every route is printed in full, so that a writer can follow it without looking elsewhere.
 - A dead end is a scene that a reader can arrive at with no choice, jump or ending. A scene is listed once, with a shortest route, however many combinations of flags get stuck there.
 - Endless loops have their own heading, apart from dead ends. A loop is named by each scene where a reader can become trapped. One that can lead to a dead end, a missing scene or an unexplored combination isn't a trap, and isn't reported.
+- Whenever the limit is reached and "Endless loops" is printed, its last line is the warning, which isn't a problem.
 - Of equally short routes into an endless loop's scene, the one that's printed takes the earlier listed choice at the first place where they differ. "Arriving with" gives the flags at the end of that route.
 - A missing scene is one that's named but has no function. It's reported wherever it's named, even on a line that no reader reaches, and never as a dead end, unreachable or undecided.
 - Each `ending(...)` is an ending of its own, even if two have the same title.

@@ -115,7 +115,7 @@ The proofs begin with the story as Python has read it, and end with the findings
 - **Endings and dead ends.** Each one that was seen is listed, once. If exploration finished, that's every one that a reader can reach.
 - **Endless loops.** A reader who follows the route to one is trapped: they go on forever, whatever they choose. Someone who can still get to a dead end or a missing scene doesn't count as trapped.
   - If exploration finished, the list has exactly the scenes where a reader becomes trapped, once each. The route's last move is the one that traps them, and no shorter route does that on arriving at that scene. If they're trapped from the beginning, it has no moves.
-  - At the limit, the same is proved only of traps that were explored in full. So a loop may be missed, or the reader may really be trapped earlier than the report says.
+  - At the limit, the same is proved only of traps that were explored in full. So a loop may be missed, or the reader may really be trapped earlier than the report says. The section then ends with a warning, which is only tested: "The limit was reached, so a reader may be trapped earlier than shown."
 - **Combinations.** The flags that are counted at a scene are exactly those that matter there. Two arrivals that are the same combination are offered the same choices, leave the same way, and are the same combination again after the same move.
 - **The limit.** Exploration stops early if readers can reach more combinations than the limit allows, and otherwise it finishes. The number explored is the limit if it stops, and the number that they can reach if it finishes. If it stops, exactly the written scenes, choices and endings not yet seen are undecided.
 - **Most combinations.** This section appears only at the limit, and then whenever some scene has more than one explored combination. It names the scene with the most, or the first written of equals, and its number is right. Its flags are exactly those that matter there and differ among those combinations. Their order is only tested.

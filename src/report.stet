@@ -10,9 +10,13 @@ pub fn render(story: Story, found: Findings) -> Text {
   crowds: List<Text> = if found.crowd is some(crowd) { [crowd_entry(story, crowd)] } else { [] }
   endings = found.endings.map(reached => ending_with_route(story, reached))
   dead_ends = found.dead_ends.map(reached => scene_with_route(story, reached, "no way on"))
-  loops = found.endless_loops.map(reached => {
+  var loops = found.endless_loops.map(reached => {
     scene_with_route(story, reached, "goes round forever from here")
   })
+
+  if not found.is_finished and not loops.is_empty() {
+    loops.push("The limit was reached, so a reader may be trapped earlier than shown.")
+  }
 
   asked: List<Text> = if found.asked is some(each) { [asked_entry(story, each)] } else { [] }
   sections: List<Text> = [
