@@ -1189,3 +1189,28 @@ test "at the limit, the endless loops end with a warning" with scenarios {
     """
   expect_run(source, "--limit 3 story.py", CommandResult { exit_code: 1, stdout })
 }
+
+test "a missing scene is given every line that names it" with scenarios {
+  source = """
+    def start():
+        choice("Hut", hut)
+        choice("Wood", wood)
+    def wood():
+        choice("Knock", hut); choice("Walk in", hut)
+        choice("Lake", lake)
+        choice("Path", path)
+    def path():
+        goto(hut)
+    """
+  stdout = """
+    Exploration finished after 5 combinations of scene and flags.
+
+    Missing scenes:
+      hut (lines 2, 5, 9) is named but never written
+      lake (line 6) is named but never written
+
+    2 problems found.
+
+    """
+  expect_run(source, "story.py", CommandResult { exit_code: 1, stdout })
+}
