@@ -41,7 +41,7 @@ class DrawnStory:
 
     def begin(self, rng):
         self.rng, self.lines = rng, []
-        self.scenes, self.named = {}, {}  # The line that writes each scene, and the first that names it.
+        self.scenes, self.named = {}, {}  # The line that writes each scene, and the set of lines that name it.
         self.choices, self.endings = {}, {}  # The text and the scene, by line.
         self.flags = {}  # Each one's starting value or None, in the order that they first appear.
         self.set_on, self.tested_on = defaultdict(list), defaultdict(list)
@@ -108,7 +108,7 @@ class DrawnStory:
         if kind == "set":
             return f"{self.mention(rng.choice(self.cast), self.set_on)} = {self.condition()}"
         if kind == "goto":
-            return f"goto({self.target()})"
+            return "; ".join([f"goto({self.target()})"] * rng.choice([1, 1, 2]))
         return rng.choice([f"say({text!r})", repr(text), "pass  # goto(pit)", "..."])
 
     def condition(self, depth=2):
@@ -129,7 +129,7 @@ class DrawnStory:
 
     def target(self):
         name = self.rng.choice(self.targets)
-        self.named.setdefault(name, self.line)
+        self.named.setdefault(name, set()).add(self.line)
         return name
 
 

@@ -28,9 +28,12 @@ def likeness(name, candidates, max_typos=2):
 
 
 def missing_scenes(story):
+    def place(lines):
+        return f"line{'s' * (len(lines) > 1)} {', '.join(map(str, sorted(lines)))}"
+
     return [
-        f"{name} (line {line}) is named but never written{likeness(name, story.scenes)}"
-        for name, line in story.named.items()
+        f"{name} ({place(lines)}) is named but never written{likeness(name, story.scenes)}"
+        for name, lines in story.named.items()
         if name not in story.scenes
     ]
 
