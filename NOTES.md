@@ -38,7 +38,7 @@
 - Endless loops have their own heading, apart from dead ends. A loop is named by each scene where a reader can become trapped. One that can lead to a dead end, a missing scene or an unexplored combination isn't a trap, and isn't reported.
 - Whenever the limit is reached and "Endless loops" is printed, its last line is the warning, which isn't a problem.
 - Of equally short routes into an endless loop's scene, the one that's printed takes the earlier listed choice at the first place where they differ. "Arriving with" gives the flags at the end of that route.
-- A missing scene is one that's named but has no function. It's reported wherever it's named, even on a line that no reader reaches, and never as a dead end, unreachable or undecided.
+- A missing scene is one that's named but has no function. It's one problem, and is given every line that names it, once each and in rising order, even those that no reader reaches. A choice or a jump that's spread over several lines counts as its first. A missing scene is never reported as a dead end, unreachable or undecided.
 - Each `ending(...)` is an ending of its own, even if two have the same title.
 - The choices and endings of an unreachable scene are listed too, and each counts as a problem. What's undecided doesn't count.
 - A flag looks misspelled if it's tested but never set, or set but never tested. So does one that's within a typo of a better established flag with the same digits: one with a starting value, or else a commoner or an earlier one. A flag that's reported as never set or never tested, even an unused starting value, is never the better established one.

@@ -119,7 +119,7 @@ The proofs begin with the story as Python has read it, and end with the findings
 - **Combinations.** The flags that are counted at a scene are exactly those that matter there. Two arrivals that are the same combination are offered the same choices, leave the same way, and are the same combination again after the same move.
 - **The limit.** Exploration stops early if readers can reach more combinations than the limit allows, and otherwise it finishes. The number explored is the limit if it stops, and the number that they can reach if it finishes. If it stops, exactly the written scenes, choices and endings not yet seen are undecided.
 - **Most combinations.** This section appears only at the limit, and then whenever some scene has more than one explored combination. It names the scene with the most, or the first written of equals, and its number is right. Its flags are exactly those that matter there and differ among those combinations. Their order is only tested.
-- **Missing scenes.** Exactly the scenes that are named but not written are listed.
+- **Missing scenes.** Exactly the scenes that are named but not written are listed. That each is given every line that names it is only tested.
 - **Flag changes.** A `flag = condition` is listed as never made exactly when no way gets to it, once, and the story then gets exit code 1, even at the limit. No reader makes a change that's listed, whatever flags they arrive with. The flag, scene and line that are given for it, and that the list is in written order, are only tested.
 - **Misspelled flags.** A flag that's only set or only tested is suspected, and so is one that no scene uses. The exception is a flag with a starting value that some scene uses, which is never suspected. "Never set" and "never tested" agree with Python's list of the lines that set and test the flag. That list is only tested. A flag that's both set and tested is never blamed for resembling one that's reported as never set or never tested. The rest of the rule for suspecting it is only tested.
 - **The count.** If exploration finished, the count of problems is the number of faults that the story really has, plus the suspected flags. A fault is a dead end, an endless loop, a missing or unreachable scene, a choice that's never offered, an ending that's never reached, or a flag change that no way gets to.

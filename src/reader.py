@@ -121,7 +121,8 @@ class StoryReader:
             self.mistakes.append(Mistake(node.lineno, message))
             self.read_each(node.body, self.step)
         else:
-            self.scenes[number] = Scene(node.name, node.lineno, True, self.read_each(node.body, self.step))
+            steps = self.read_each(node.body, self.step)
+            self.scenes[number] = self.scenes[number]._replace(is_written=True, steps=steps)
 
     def step(self, node):
         """Returns None for a statement that has no effect on where the reader can go."""
@@ -154,11 +155,11 @@ class StoryReader:
                 changes = [self.change(keyword) for keyword in keywords]
                 if len({change.flag for change in changes}) < len(changes):
                     raise Misread(node, "this choice sets the same flag twice")
-                target = self.scene_number(target, node)
+                target = self.scene_named(target, node)
                 self.choices.append(Choice(as_utf8(label), self.current_scene, node.lineno, target, changes))
                 return Step.offer(len(self.choices) - 1)
             case "goto", [ast.Name(target)], []:
-                return Step.jump(self.scene_number(target, node))
+                return Step.jump(self.scene_named(target, node))
             case "ending", [ast.Constant(str(title))], []:
                 self.endings.append(Ending(as_utf8(title), self.current_scene, node.lineno))
                 return Step.end(len(self.endings) - 1)
@@ -193,8 +194,13 @@ class StoryReader:
     def scene_number(self, name, node):
         if name not in self.scene_numbers:
             self.scene_numbers[name] = len(self.scenes)
-            self.scenes.append(Scene(name, node.lineno, False, []))
+            self.scenes.append(Scene(name, node.lineno, False, [], []))
         return self.scene_numbers[name]
+
+    def scene_named(self, name, node):
+        number = self.scene_number(name, node)
+        self.scenes[number].named_on.append(node.lineno)
+        return number
 
     def flag_number(self, name):
         if name not in self.flag_numbers:

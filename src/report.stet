@@ -98,7 +98,12 @@ fn ending_entry(story: Story, number: Size) -> Text {
 }
 
 fn missing_entry(story: Story, missing: MissingScene) -> Text {
-  entry = "{scene_entry(story, missing.scene)} is named but never written"
+  scene = story.scenes[missing.scene]
+  var lines = scene.named_on.sorted()
+  lines.dedup()
+  noun = if lines.size == 1 { "line" } else { "lines" }
+  numbers = lines.map(line => "{line}").join(", ")
+  entry = "{scene.name} ({noun} {numbers}) is named but never written"
   other = missing.resembles else return entry
   "{entry}, and looks like {story.scenes[other].name}"
 }

@@ -11,8 +11,8 @@ pub data Story {
 }
 
 // A scene that's named but has no function isn't written. It has no steps, and its line is the
-// first one that names it.
-pub data Scene { name: Text, line: Size, is_written: Bool, steps: List<Step> }
+// first one that names it. `named_on` has the line of each choice or jump that leads to a scene.
+pub data Scene { name: Text, line: Size, is_written: Bool, steps: List<Step>, named_on: List<Size> }
 
 // `initial` is the value that the top of the story gives the flag, if any. The lines are those
 // inside scenes.

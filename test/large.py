@@ -1,5 +1,5 @@
 #!/usr/bin/env python3
-"""Runs the program on a story that reaches the default limit, very long ones, and one with many traps."""
+"""Runs the program on a story that reaches the default limit, very long ones, and ones with many problems."""
 import os
 import random
 import subprocess
@@ -60,3 +60,10 @@ lines = [f"torn{number} = False" for number in range(2_000)] + pages
 code, report = proofread(lines + ["def start(): goto(page0)", "def page20000(): ending('At last')"])
 assert code == 0, code
 assert report.startswith("Exploration finished after 20,002 combinations")
+
+# 100,000 lines name one missing scene, and all but the first have a flag change below a jump.
+code, report = proofread(["def start():"] + ["  lit = lit; goto(hut)"] * 100_000)
+assert code == 1, code
+assert f"\n  hut (lines {', '.join(map(str, range(2, 100_002)))}) is named but never written\n" in report
+assert "".join(f"  lit in start (line {line})\n" for line in range(3, 100_002)) in report
+assert report.endswith("\n100,000 problems found.\n")
