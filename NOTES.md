@@ -1,7 +1,7 @@
 # Notes
 
 ## Open questions about the spec
-- What should `--to` say if the limit is reached before its scene is seen? Its ticket has "is unreachable" whenever no route is found, but SPEC.md and rule 2 allow that word only if exploration finished. So the line is then `vault (line 9) is undecided`.
+None.
 
 ## Rules that must always hold
 1. I can follow any route that's printed: it begins at the start, and each choice on it is on offer when I get there.
