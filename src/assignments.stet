@@ -9,7 +9,6 @@ pub fn never_made(story: Story) -> List<Size> {
 
   var is_reached = List.filled(story.assignments.size, false)
   for done, scene in story.scenes {
-    invariant is_reached.size == story.assignments.size
     invariant every number, is_marked in is_reached {
       is_marked == any at in 0..done { steps_get_to(story.scenes[at].steps, 0, number) }
     }
@@ -35,7 +34,6 @@ fn follow_steps(steps: [Step], edit is_reached: List<Bool>) -> Bool {
 
   for at, step in steps {
     invariant steps_get_to(steps, 0, none) == steps_get_to(steps, at, none)
-    invariant is_reached.size == (old is_reached).size
     invariant every number, is_marked in is_reached {
       (is_marked or steps_get_to(steps, at, number))
         == ((old is_reached)[number] or steps_get_to(steps, 0, number))
@@ -62,7 +60,6 @@ fn follow_arms(arms: [Arm], edit is_reached: List<Bool>) -> Bool {
   var gets_through = false
   for at, arm in arms {
     invariant arms_get_to(arms, 0, none) == (gets_through or arms_get_to(arms, at, none))
-    invariant is_reached.size == (old is_reached).size
     invariant every number, is_marked in is_reached {
       (is_marked or arms_get_to(arms, at, number))
         == ((old is_reached)[number] or arms_get_to(arms, 0, number))

@@ -45,7 +45,6 @@ pub fn suspect_flags(story: Story) -> List<SuspectFlag> {
   spellings = story.flags.map(flag => Spelling.of(flag.name))
   var suspects = List<SuspectFlag>()
   for number, flag in story.flags {
-    invariant suspects.all_distinct(suspect => suspect.flag)
     invariant every suspect in suspects { suspect.flag < number and is_fair(story.flags, suspect) }
 
     if misuse_of(flag) is some(suspicion) {

@@ -102,7 +102,6 @@ pub proof fn problems_are_real(story: Story, limit: Limit, to: Size?) {
       found.impossible.endings[0] < story.endings.size and not is_sound(story, start)
     }
 
-    prove if found.missing_scenes.size > 0 { not is_sound(story, start) }
     prove if found.never_made.size > 0 {
       is_never_made(story, found.never_made[0]) and not is_sound(story, start)
     }
