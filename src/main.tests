@@ -1214,3 +1214,221 @@ test "a missing scene is given every line that names it" with scenarios {
     """
   expect_run(source, "story.py", CommandResult { exit_code: 1, stdout })
 }
+
+test "a starting value for one of two flags that look alike only moves the blame" with scenarios {
+  source = """
+    met_don = False
+    def start():
+        choice("Greet Ron", start, met_ron=True)
+        choice("Greet Don", start, met_don=True)
+        if met_ron and met_don:
+            ending("Friends")
+    """
+  stdout = """
+    Exploration finished after 4 combinations of scene and flags.
+
+    Endings found:
+      "Friends" in start (line 6)
+        start: choose "Greet Ron" (line 3)
+        start: choose "Greet Don" (line 4)
+        start: the end
+
+    Flags that look misspelled:
+      met_ron (line 3) is both set and tested, and looks like met_don
+
+    1 problem found.
+
+    """
+  expect_run(source, "story.py", CommandResult { exit_code: 1, stdout })
+}
+
+test "two flags that look alike pass if both have a starting value" with scenarios {
+  source = """
+    met_ron = False
+    met_don = False
+    def start():
+        choice("Greet Ron", start, met_ron=True)
+        choice("Greet Don", start, met_don=True)
+        if met_ron and met_don:
+            ending("Friends")
+    """
+  stdout = """
+    Exploration finished after 4 combinations of scene and flags.
+
+    Endings found:
+      "Friends" in start (line 7)
+        start: choose "Greet Ron" (line 4)
+        start: choose "Greet Don" (line 5)
+        start: the end
+
+    No problems found.
+
+    """
+  expect_run(source, "story.py", CommandResult { stdout })
+}
+
+test "a choice over several lines counts as its first, and lines that no reader reaches count"
+    with scenarios {
+  source = """
+    def start():
+        choice(
+            "Go up",
+            lamp_rom,
+        )
+        choice("Go home", home)
+    def home():
+        ending("Home")
+    def damp_room():
+        goto(lamp_rom)
+    def lamp_room():
+        goto(hut)
+    """
+  stdout = """
+    Exploration finished after 3 combinations of scene and flags.
+
+    Endings found:
+      "Home" in home (line 8)
+        start: choose "Go home" (line 6)
+        home: the end
+
+    Unreachable scenes:
+      damp_room (line 9)
+      lamp_room (line 11)
+
+    Missing scenes:
+      lamp_rom (lines 2, 10) is named but never written, and looks like lamp_room
+      hut (line 12) is named but never written
+
+    4 problems found.
+
+    """
+  expect_run(source, "story.py", CommandResult { exit_code: 1, stdout })
+}
+
+test "two typos make a likeness for a flag that's never set, but not for one in full use"
+    with scenarios {
+  source = """
+    def start():
+        choice("Take the lantern", hall, has_lantern=True)
+        choice("Take the other", hall, has_lanturm=True)
+    def hall():
+        if has_lantern:
+            ending("Out")
+        if has_lanturm or haz_lanterns:
+            ending("Out")
+    """
+  stdout = """
+    Exploration finished after 3 combinations of scene and flags.
+
+    Endings found:
+      "Out" in hall (line 6)
+        start: choose "Take the lantern" (line 2)
+        hall: the end
+      "Out" in hall (line 8)
+        start: choose "Take the other" (line 3)
+        hall: the end
+
+    Flags that look misspelled:
+      haz_lanterns (line 7) is tested but never set, and looks like has_lantern
+
+    1 problem found.
+
+    """
+  expect_run(source, "story.py", CommandResult { exit_code: 1, stdout })
+}
+
+test "a loop that can lead to a dead end or a missing scene isn't endless" with scenarios {
+  source = """
+    def start():
+        choice("Enter the maze", maze)
+        choice("Enter the wood", wood)
+    def maze():
+        choice("Wander", maze)
+        choice("Jump", pit)
+    def wood():
+        choice("Wander", wood)
+        choice("Swim", lake)
+    def pit():
+        ...
+    """
+  stdout = """
+    Exploration finished after 5 combinations of scene and flags.
+
+    Dead ends:
+      pit (line 10)
+        start: choose "Enter the maze" (line 2)
+        maze: choose "Jump" (line 6)
+        pit: no way on, arriving with no flags
+
+    Missing scenes:
+      lake (line 9) is named but never written
+
+    2 problems found.
+
+    """
+  expect_run(source, "story.py", CommandResult { exit_code: 1, stdout })
+}
+
+test "the last --to counts, and a flag can have the name of its scene" with scenarios {
+  source = """
+    def start():
+        if hall:
+            ending("Been there")
+        choice("Go in", hall)
+    def hall():
+        hall = True
+        goto(start)
+    """
+  stdout = """
+    Exploration stopped at the limit of 2 combinations of scene and flags.
+
+    Undecided endings:
+      "Been there" in start (line 3)
+
+    Route asked for:
+      hall (line 5)
+        start: choose "Go in" (line 4)
+        hall: you are here, arriving with no flags
+
+    No problems found so far. Raise --limit to explore the rest.
+
+    """
+  expect_run(source, "--limit 2 --to start --to hall story.py", CommandResult {
+    exit_code: 3,
+    stdout,
+  })
+}
+
+test "a line break or a tab in a writer's text is printed as U+FFFD" with scenarios {
+  source = """
+    def start():
+        choice("Go\\non", home)
+    def home():
+        ending("Home\\tat last")
+    """
+  stdout = """
+    Exploration finished after 2 combinations of scene and flags.
+
+    Endings found:
+      "Home\u{fffd}at last" in home (line 4)
+        start: choose "Go\u{fffd}on" (line 2)
+        home: the end
+
+    No problems found.
+
+    """
+  expect_run(source, "story.py", CommandResult { stdout })
+}
+
+test "a scene that's written twice is refused" with scenarios {
+  source = """
+    def start():
+        goto(hall)
+    def hall():
+        ending("Mine")
+    def hall():
+        ending("Yours")
+    """
+  stderr = "story.py:5: the scene hall is already written on line 3\n"
+  expect_run(source, "story.py", CommandResult { exit_code: 2, stderr })
+}
