@@ -13,15 +13,17 @@ import ./rules {
 }
 import ./search { Limit, Search, counts_exactly, explore }
 import ./story { Story }
-import ./survey { Event, Survey, Verdict, seen_is_possible, unseen_is_impossible }
+import ./survey { Survey, Verdict }
 
 // `number` is an ending's or a scene's.
 pub data Reached { number: Size, route: List<Move> }
-pub data Unseen { scenes: List<Size>, choices: List<Size>, endings: List<Size> }
+
+// The written scenes, choices and endings that exploration didn't come to.
+pub data Unseen { verdict: Verdict, scenes: List<Size>, choices: List<Size>, endings: List<Size> }
 
 // The scene that a writer asked for a route to, and what came of looking for one.
 pub data Asked { scene: Size, answer: Answer }
-pub type Answer = route(List<Move>) | unreachable | undecided
+pub type Answer = route(List<Move>) | unseen(Verdict)
 
 pub data Findings {
   explored: Size,
@@ -30,8 +32,7 @@ pub data Findings {
   endings: List<Reached>,
   dead_ends: List<Reached>,
   endless_loops: List<Reached>,
-  impossible: Unseen,
-  undecided: Unseen,
+  unseen: Unseen,
   missing_scenes: List<MissingScene>,
   never_made: List<Size>,
   suspect_flags: List<SuspectFlag>,
@@ -62,23 +63,15 @@ pub fn examine(story: Story, limit: Limit, to: Size?) -> Findings {
 
   // The harm: the answer contradicts the report's lists of unreachable and undecided scenes.
   claim if result.asked is some(asked) and is_written(story, asked.scene) {
-    (asked.answer is :unreachable) == result.impossible.scenes.has(asked.scene)
-      and (asked.answer is :undecided) == result.undecided.scenes.has(asked.scene)
+    if result.unseen.scenes.has(asked.scene) {
+      asked.answer == :unseen(result.unseen.verdict)
+    } else {
+      asked.answer is :route(_)
+    }
   }
 
-  // **No false alarms.** Only a finished search calls anything impossible, and then it is.
-  claim result.is_finished or result.impossible.is_empty()
-  claim every scene in result.impossible.scenes {
-    is_impossible(story, opening(story), :visit(scene))
-  }
-
-  claim every choice in result.impossible.choices {
-    is_impossible(story, opening(story), :offer(choice))
-  }
-
-  claim every ending in result.impossible.endings {
-    is_impossible(story, opening(story), :end(ending))
-  }
+  // **A finished search calls what it didn't see impossible,** and any other leaves it undecided.
+  claim (result.unseen.verdict is :impossible) == result.is_finished
 
   // **An endless loop is a real trap,** and a finished search lists just the scenes where one
   // begins.
@@ -113,9 +106,9 @@ pub fn examine(story: Story, limit: Limit, to: Size?) -> Findings {
     result.endless_loops.is_empty() == is_free_of_traps(story, opening(story))
   }
 
-  // **The limit is kept,** and nothing is left undecided unless it was reached.
+  // **The limit is kept,** and nothing else stops a search early.
   claim result.explored <= limit
-  claim if result.is_finished { result.undecided.is_empty() } else { result.explored == limit }
+  claim result.is_finished or result.explored == limit
 
   // **The count is true,** and a search that has seen every combination never says that it stopped.
   claim reaches_at_least(story, opening(story), result.explored)
@@ -125,18 +118,13 @@ pub fn examine(story: Story, limit: Limit, to: Size?) -> Findings {
   claim result.crowd == largest_crowd(explore(story, limit))
 
   // **Each scene, choice and ending that wasn't seen is listed,** and no other.
-  claim lists_the_unseen(
-    Survey.of(explore(story, limit)),
-    if result.is_finished { result.impossible } else { result.undecided },
-  )
+  claim lists_the_unseen(Survey.of(explore(story, limit)), result.unseen)
 
   // **Each ending and dead end that was seen has a route,** even if the limit was reached.
   claim lists_the_seen(Survey.of(explore(story, limit)), result)
 
   // **A finished search misses nothing that's impossible,** no ending and no dead end.
-  claim if result.is_finished {
-    lists_the_impossible(story, opening(story), result.impossible)
-  }
+  claim if result.is_finished { lists_the_impossible(story, opening(story), result.unseen) }
 
   claim if result.is_finished {
     every ending in 0..story.endings.size {
@@ -157,7 +145,7 @@ pub fn examine(story: Story, limit: Limit, to: Size?) -> Findings {
   claim result.dead_ends.all_distinct(found => found.number)
   claim every found in result.dead_ends { is_written(story, found.number) }
   claim every found in result.endless_loops { found.number < story.scenes.size }
-  claim result.impossible.is_part_of(story) and result.undecided.is_part_of(story)
+  claim result.unseen.is_part_of(story)
   claim result.missing_scenes == names.missing_scenes(story)
   claim result.never_made == assignments.never_made(story)
   claim result.suspect_flags == names.suspect_flags(story)
@@ -166,14 +154,6 @@ pub fn examine(story: Story, limit: Limit, to: Size?) -> Findings {
   proof counts_exactly(survey.search)
   proof entrances_are_points_of_no_return(survey.search)
   proof every_trap_is_entered(story, opening(story))
-  prove every event: Event {
-    if survey.search.is_finished {
-      survey.was_seen(event) != is_impossible(story, opening(story), event)
-    }
-  } by {
-    seen_is_possible(survey, event)
-    unseen_is_impossible(survey, event)
-  }
 
   endless_loops = endless_loops_found(survey.search)
   prove every found in endless_loops {
@@ -198,8 +178,7 @@ pub fn examine(story: Story, limit: Limit, to: Size?) -> Findings {
     endings: endings_found(survey),
     dead_ends: dead_ends_found(survey),
     endless_loops,
-    impossible: with_verdict(survey, :impossible),
-    undecided: with_verdict(survey, :undecided),
+    unseen: unseen_in(survey),
     missing_scenes: names.missing_scenes(story),
     never_made: assignments.never_made(story),
     suspect_flags: names.suspect_flags(story),
@@ -210,8 +189,8 @@ pub fn examine(story: Story, limit: Limit, to: Size?) -> Findings {
 spec fn is_true_answer(story: Story, start: Position, asked: Asked, is_finished: Bool) -> Bool {
   match asked.answer {
     :route(route) => is_shortest_route_to(story, start, route, :visit(asked.scene))
-    :unreachable => is_finished and is_impossible(story, start, :visit(asked.scene))
-    :undecided => not is_finished
+    :unseen(:impossible) => is_finished and is_impossible(story, start, :visit(asked.scene))
+    :unseen(:undecided) => not is_finished
   }
 }
 
@@ -335,32 +314,22 @@ fn endless_loops_found(search: Search) -> List<Reached> {
 
 fn answer_for(survey: Survey, scene: Size) -> Answer {
   if survey.route_to(:visit(scene)) is some(route) { return :route(route) }
-  if survey.search.is_finished { :unreachable } else { :undecided }
+  :unseen(survey.verdict())
 }
 
-fn with_verdict(survey: Survey, verdict: Verdict) -> Unseen {
+fn unseen_in(survey: Survey) -> Unseen {
+  claim result.verdict == survey.verdict()
   claim result.is_part_of(survey.search.story)
-  claim if verdict != :seen {
-    (every scene in result.scenes { not survey.was_seen(:visit(scene)) })
-      and (every choice in result.choices { not survey.was_seen(:offer(choice)) })
-      and every ending in result.endings { not survey.was_seen(:end(ending)) }
-  }
-
-  claim if verdict == (if survey.search.is_finished { :undecided } else { :impossible }) {
-    result.is_empty()
-  }
-
-  claim if verdict == (if survey.search.is_finished { :impossible } else { :undecided }) {
-    lists_the_unseen(survey, result)
-  }
+  claim lists_the_unseen(survey, result)
 
   story = survey.search.story
   Unseen {
+    verdict: survey.verdict(),
     scenes: numbers_where(story.scenes.size, scene => {
-      story.scenes[scene].is_written and survey.verdict(:visit(scene)) == verdict
+      story.scenes[scene].is_written and not survey.saw(:visit(scene))
     }),
-    choices: numbers_where(story.choices.size, choice => survey.verdict(:offer(choice)) == verdict),
-    endings: numbers_where(story.endings.size, ending => survey.verdict(:end(ending)) == verdict),
+    choices: numbers_where(story.choices.size, choice => not survey.saw(:offer(choice))),
+    endings: numbers_where(story.endings.size, ending => not survey.saw(:end(ending))),
   }
 }
 
@@ -373,24 +342,29 @@ fn numbers_where(count: Size, is_wanted: fn(Size) -> Bool) -> List<Size> {
   numbers
 }
 
-pub fn Unseen.size(self) -> Int { @scenes.size + @choices.size + @endings.size }
-pub fn Unseen.is_empty(self) -> Bool { @size() == 0 }
-
 pub spec fn Findings.lists_a_problem(self) -> Bool {
   not (@dead_ends.is_empty()
     and @endless_loops.is_empty()
-    and @impossible == Unseen { scenes: [], choices: [], endings: [] }
+    and (@unseen.verdict is :undecided
+      or @unseen == Unseen { verdict: :impossible, scenes: [], choices: [], endings: [] })
     and @missing_scenes.is_empty()
     and @never_made.is_empty()
     and @suspect_flags.is_empty())
 }
 
-// What's undecided isn't counted, since it may be fine.
 pub fn Findings.problem_count(self) -> Int {
   @dead_ends.size
     + @endless_loops.size
-    + @impossible.size()
+    + @unseen.problem_count()
     + @missing_scenes.size
     + @never_made.size
     + @suspect_flags.size
+}
+
+// What's undecided isn't counted, since it may be fine.
+fn Unseen.problem_count(self) -> Int {
+  match @verdict {
+    :impossible => @scenes.size + @choices.size + @endings.size
+    :undecided => 0
+  }
 }

@@ -5,6 +5,7 @@ import ./findings { Asked, Findings, Reached, Unseen }
 import ./names { MissingScene, SuspectFlag, Suspicion }
 import ./play { Move, Position }
 import ./story { Assignment, Story }
+import ./survey { Verdict }
 
 pub fn render(story: Story, found: Findings) -> Text {
   crowds: List<Text> = if found.crowd is some(crowd) { [crowd_entry(story, crowd)] } else { [] }
@@ -25,20 +26,7 @@ pub fn render(story: Story, found: Findings) -> Text {
     section("Endings found", endings),
     section("Dead ends", dead_ends),
     section("Endless loops", loops),
-    unseen_sections(
-      story,
-      found.impossible,
-      (
-        "Unreachable scenes",
-        "Choices that can never be offered",
-        "Endings that can never be reached",
-      ),
-    ),
-    unseen_sections(
-      story,
-      found.undecided,
-      ("Undecided scenes", "Undecided choices", "Undecided endings"),
-    ),
+    unseen_sections(story, found.unseen),
     section("Missing scenes", found.missing_scenes.map(missing => missing_entry(story, missing))),
     section(
       "Flag changes that can never be made",
@@ -71,10 +59,28 @@ fn section(heading: Str, entries: [Text]) -> Text {
   "\n{heading}:\n{entries.map(entry => "  {entry}\n").join("")}"
 }
 
-fn unseen_sections(story: Story, unseen: Unseen, headings: (Str, Str, Str)) -> Text {
-  section(headings.0, unseen.scenes.map(number => scene_entry(story, number)))
-    + section(headings.1, unseen.choices.map(number => choice_entry(story, number)))
-    + section(headings.2, unseen.endings.map(number => ending_entry(story, number)))
+data UnseenHeadings { scenes: Text, choices: Text, endings: Text }
+
+fn headings_for(verdict: Verdict) -> UnseenHeadings {
+  match verdict {
+    :impossible => UnseenHeadings {
+      scenes: "Unreachable scenes",
+      choices: "Choices that can never be offered",
+      endings: "Endings that can never be reached",
+    }
+    :undecided => UnseenHeadings {
+      scenes: "Undecided scenes",
+      choices: "Undecided choices",
+      endings: "Undecided endings",
+    }
+  }
+}
+
+fn unseen_sections(story: Story, unseen: Unseen) -> Text {
+  headings = headings_for(unseen.verdict)
+  section(headings.scenes, unseen.scenes.map(number => scene_entry(story, number)))
+    + section(headings.choices, unseen.choices.map(number => choice_entry(story, number)))
+    + section(headings.endings, unseen.endings.map(number => ending_entry(story, number)))
 }
 
 fn scene_entry(story: Story, number: Size) -> Text {
@@ -135,8 +141,8 @@ fn flag_entry(story: Story, suspect: SuspectFlag) -> Text {
 fn asked_entry(story: Story, asked: Asked) -> Text {
   match asked.answer {
     :route(route) => scene_with_route(story, Reached { number: asked.scene, route }, "you are here")
-    :unreachable => "{scene_entry(story, asked.scene)} is unreachable"
-    :undecided => "{scene_entry(story, asked.scene)} is undecided"
+    :unseen(:impossible) => "{scene_entry(story, asked.scene)} is unreachable"
+    :unseen(:undecided) => "{scene_entry(story, asked.scene)} is undecided"
   }
 }
 

@@ -1,6 +1,6 @@
 // What the count of problems says about a story. Only claims use this module.
 import ./assignment_rules { has_change_never_made, is_never_made }
-import ./findings { examine }
+import ./findings { Unseen, examine, lists_the_impossible }
 import ./play { Position, opening }
 import ./rules {
   Route, connects, destination, is_free_of_traps, is_impossible, is_point_of_no_return, is_route,
@@ -82,30 +82,47 @@ pub proof fn problems_are_real(story: Story, limit: Limit, to: Size?) {
 
   if examine(story, limit, to) returns found {
     start = opening(story)
-    prove every each in found.dead_ends { not is_impossible(story, start, :stuck(each.number)) }
+
+    // The first entry of any list shows a fault.
+    prove found.dead_ends.is_empty() or not is_sound(story, start) by {
+      if found.dead_ends.first() is some(first) {
+        shows_possible(story, start, Route { moves: first.route }, :stuck(first.number))
+        one_fault_is_enough(story, start, first.number)
+      }
+    }
 
     prove every each in found.endless_loops { not is_free_of_traps(story, start) }
-
-    prove if found.dead_ends.size > 0 {
-      not is_sound(story, start) and is_written(story, found.dead_ends[0].number)
-    }
-
-    prove if found.impossible.scenes.size > 0 {
-      is_written(story, found.impossible.scenes[0]) and not is_sound(story, start)
-    }
-
-    prove if found.impossible.choices.size > 0 {
-      found.impossible.choices[0] < story.choices.size and not is_sound(story, start)
-    }
-
-    prove if found.impossible.endings.size > 0 {
-      found.impossible.endings[0] < story.endings.size and not is_sound(story, start)
-    }
-
     prove if found.never_made.size > 0 {
       is_never_made(story, found.never_made[0]) and not is_sound(story, start)
     }
+
+    if found.is_finished { the_impossible_is_a_fault(story, start, found.unseen) }
   }
+}
+
+proof fn the_impossible_is_a_fault(story: Story, start: Position, unseen: Unseen) {
+  require unseen.is_part_of(story) and lists_the_impossible(story, start, unseen)
+  claim if unseen.scenes.size + unseen.choices.size + unseen.endings.size > 0 {
+    not is_sound(story, start)
+  }
+
+  if unseen.scenes.first() is some(scene) {
+    prove is_unreachable(story, start, scene)
+    one_fault_is_enough(story, start, scene)
+  } else if unseen.choices.first() is some(choice) {
+    prove is_never_offered(story, start, choice)
+    one_fault_is_enough(story, start, choice)
+  } else if unseen.endings.first() is some(ending) {
+    prove is_never_reached(story, start, ending)
+    one_fault_is_enough(story, start, ending)
+  }
+}
+
+proof fn one_fault_is_enough(story: Story, start: Position, number: Size) {
+  claim if is_dead_end(story, start, number) { not is_sound(story, start) }
+  claim if is_unreachable(story, start, number) { not is_sound(story, start) }
+  claim if is_never_offered(story, start, number) { not is_sound(story, start) }
+  claim if is_never_reached(story, start, number) { not is_sound(story, start) }
 }
 
 pub proof fn no_problem_is_missed(story: Story, limit: Limit, to: Size?) {
@@ -149,18 +166,14 @@ pub proof fn problems_are_counted(story: Story, limit: Limit, to: Size?) {
       scene_count,
       scene => is_endless_loop(story, start, scene),
     )
+    size_is_count(found.unseen.scenes, scene_count, scene => is_unreachable(story, start, scene))
     size_is_count(
-      found.impossible.scenes,
-      scene_count,
-      scene => is_unreachable(story, start, scene),
-    )
-    size_is_count(
-      found.impossible.choices,
+      found.unseen.choices,
       story.choices.size,
       choice => is_never_offered(story, start, choice),
     )
     size_is_count(
-      found.impossible.endings,
+      found.unseen.endings,
       story.endings.size,
       ending => is_never_reached(story, start, ending),
     )

@@ -8,7 +8,9 @@ import ./search { Search, first_arrival_is_typical, found_is_reachable, misses_n
 import ./story { Story }
 
 pub type Event = visit(scene: Size) | offer(choice: Size) | end(ending: Size) | stuck(scene: Size)
-pub type Verdict = seen | impossible | undecided
+
+// What can be said of an event that a search didn't see.
+pub type Verdict = impossible | undecided
 
 // `first_seen` has the number of the first position at which each event happens.
 pub type Survey { pub readonly search: Search, first_seen: Map<Event, Size> }
@@ -72,16 +74,29 @@ pub spec fn Survey.is_shown_soonest_by(self, route: [Move], event: Event) -> Boo
   is_shortest_route_to(@search.story, @search.start, route, event)
 }
 
-pub fn Survey.verdict(self, event: Event) -> Verdict {
-  claim (result == :seen) == @was_seen(event)
-  claim (result == :undecided) == (not @was_seen(event) and not @search.is_finished)
+pub fn Survey.saw(self, event: Event) -> Bool {
+  claim result == @was_seen(event)
+
+  @first_seen.has(event)
+}
+
+// Returns the verdict on every event that wasn't seen.
+pub fn Survey.verdict(self) -> Verdict {
+  claim (result == :impossible) == @search.is_finished
   claim if result == :impossible {
-    @search.is_finished and is_impossible(@search.story, @search.start, event)
+    every event: Event {
+      @was_seen(event) != is_impossible(@search.story, @search.start, event)
+    }
   }
 
-  if @first_seen.has(event) { return :seen }
   if not @search.is_finished { return :undecided }
-  proof unseen_is_impossible(self, event)
+  prove every event: Event {
+    @was_seen(event) != is_impossible(@search.story, @search.start, event)
+  } by {
+    seen_is_possible(self, event)
+    unseen_is_impossible(self, event)
+  }
+
   :impossible
 }
 
@@ -101,7 +116,7 @@ pub fn Survey.route_to(self, event: Event) -> List<Move>? {
   @search.route_to(try @first_seen.get(event))
 }
 
-pub proof fn unseen_is_impossible(survey: Survey, event: Event) {
+proof fn unseen_is_impossible(survey: Survey, event: Event) {
   claim if survey.search.is_finished and not survey.was_seen(event) {
     is_impossible(survey.search.story, survey.search.start, event)
   }
@@ -118,7 +133,7 @@ pub proof fn unseen_is_impossible(survey: Survey, event: Event) {
   }
 }
 
-pub proof fn seen_is_possible(survey: Survey, event: Event) {
+proof fn seen_is_possible(survey: Survey, event: Event) {
   claim if survey.was_seen(event) {
     not is_impossible(survey.search.story, survey.search.start, event)
   }

@@ -17,8 +17,9 @@ fn survey(limit: search.Limit) -> Survey { Survey.of(explore(Reader.read(cave), 
 
 test "a finished search decides everything" {
   all_of_it = survey(3)
-  expect all_of_it.verdict(:visit(1)) == :seen
-  expect all_of_it.verdict(each(:visit(2), :offer(2), :end(1), :stuck(0))) == :impossible
+  expect all_of_it.saw(:visit(1))
+  expect not all_of_it.saw(each(:visit(2), :offer(2), :end(1), :stuck(0)))
+  expect all_of_it.verdict() == :impossible
   expect all_of_it.route_to(:end(0)) is some([move]) and move.choice == 0
   expect all_of_it.route_to(:stuck(1)) is some([move]) and move.choice == 1
   expect all_of_it.route_to(:end(1)) is none
@@ -26,6 +27,7 @@ test "a finished search decides everything" {
 
 test "a search that reached its limit calls nothing impossible" {
   part_of_it = survey(2)
-  expect part_of_it.verdict(:end(0)) == :seen
-  expect part_of_it.verdict(each(:visit(2), :offer(2), :end(1), :stuck(1))) == :undecided
+  expect part_of_it.saw(:end(0))
+  expect not part_of_it.saw(each(:visit(2), :offer(2), :end(1), :stuck(1)))
+  expect part_of_it.verdict() == :undecided
 }
