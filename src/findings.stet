@@ -1,17 +1,11 @@
 // Everything that the proofreader has to say about a story, before it's put into words.
 import ./assignments
 import ./crowding { Crowd, largest_crowd }
-import ./loops {
-  entrances_are_points_of_no_return, every_trap_is_entered, is_entrance, is_shortest_way_in,
-  shows_a_trap, way_in_traps_soonest,
-}
+import ./loops { is_entrance, is_shortest_way_in }
 import ./names { MissingScene, SuspectFlag }
 import ./play { Move, Position, opening }
-import ./rules {
-  Route, destination, is_free_of_traps, is_impossible, is_point_of_no_return, is_route_to,
-  is_shortest_route_to, is_trapped, is_written, reaches_at_least, traps_soonest,
-}
-import ./search { Limit, Search, counts_exactly, explore }
+import ./rules { destination, is_route_to, is_written }
+import ./search { Limit, Search, explore }
 import ./story { Story }
 import ./survey { Survey, Verdict }
 
@@ -39,145 +33,35 @@ pub data Findings {
   asked: Asked?,
 }
 
+// These claims tie the findings to the search. promises.stet has what they say about the story.
 pub fn examine(story: Story, limit: Limit, to: Size?) -> Findings {
   claim opening(story) returns _  // This lets a caller's proofs name the opening position.
 
-  // **Routes can be followed,** and end as they say. None is longer than it has to be.
-  claim every found in result.endings {
-    is_shortest_route_to(story, opening(story), found.route, :end(found.number))
-  }
-
-  claim every found in result.dead_ends {
-    is_shortest_route_to(story, opening(story), found.route, :stuck(found.number))
-  }
-
-  claim every found in result.endless_loops {
-    is_route_to(story, opening(story), found.route, :visit(found.number))
-  }
-
-  // **The scene that was asked for gets a shortest route,** unless it wasn't seen.
-  claim result.asked?.scene == to
-  claim if result.asked is some(asked) {
-    is_true_answer(story, opening(story), asked, result.is_finished)
-  }
-
-  // The harm: the answer contradicts the report's lists of unreachable and undecided scenes.
-  claim if result.asked is some(asked) and is_written(story, asked.scene) {
-    if result.unseen.scenes.has(asked.scene) {
-      asked.answer == :unseen(result.unseen.verdict)
-    } else {
-      asked.answer is :route(_)
-    }
-  }
-
-  // **A finished search calls what it didn't see impossible,** and any other leaves it undecided.
-  claim (result.unseen.verdict is :impossible) == result.is_finished
-
-  // **An endless loop is a real trap,** and a finished search lists just the scenes where one
-  // begins.
-  claim every found in result.endless_loops {
-    is_trapped(story, destination(opening(story), found.route))
-  }
-
-  claim lists_the_entrances(explore(story, limit), result.endless_loops)
-  claim if result.is_finished {
-    every found in result.endless_loops {
-      is_point_of_no_return(story, opening(story), destination(opening(story), found.route))
-    }
-  }
-
-  claim if result.is_finished {
-    every position: Position {
-      if is_point_of_no_return(story, opening(story), position) {
-        is_listed(result.endless_loops, position.scene)
-      }
-    }
-  }
-
-  // The harm: a route is trapped before its last move, so the writers mend the wrong choice.
-  claim if result.is_finished {
-    every found in result.endless_loops {
-      traps_soonest(story, opening(story), found.route, found.number)
-    }
-  }
-
-  // The harm: a reader goes round forever, and the writers aren't told.
-  claim if result.is_finished {
-    result.endless_loops.is_empty() == is_free_of_traps(story, opening(story))
-  }
-
-  // **The limit is kept,** and nothing else stops a search early.
-  claim result.explored <= limit
-  claim result.is_finished or result.explored == limit
-
-  // **The count is true,** and a search that has seen every combination never says that it stopped.
-  claim reaches_at_least(story, opening(story), result.explored)
-  claim result.is_finished == not reaches_at_least(story, opening(story), result.explored + 1)
-
-  // **The scene with the most combinations** is the one that largest_crowd's claims describe.
-  claim result.crowd == largest_crowd(explore(story, limit))
-
-  // **Each scene, choice and ending that wasn't seen is listed,** and no other.
-  claim lists_the_unseen(Survey.of(explore(story, limit)), result.unseen)
-
-  // **Each ending and dead end that was seen has a route,** even if the limit was reached.
+  // **The lists agree with what was explored,** even if the limit was reached.
   claim lists_the_seen(Survey.of(explore(story, limit)), result)
-
-  // **A finished search misses nothing that's impossible,** no ending and no dead end.
-  claim if result.is_finished { lists_the_impossible(story, opening(story), result.unseen) }
-
-  claim if result.is_finished {
-    every ending in 0..story.endings.size {
-      is_listed(result.endings, ending) or is_impossible(story, opening(story), :end(ending))
-    }
-  }
-
-  claim if result.is_finished {
-    every number: Size {
-      (number < story.scenes.size and not is_written(story, number))
-        or is_listed(result.dead_ends, number)
-        or is_impossible(story, opening(story), :stuck(number))
-    }
-  }
+  claim lists_the_unseen(Survey.of(explore(story, limit)), result.unseen)
+  claim lists_the_entrances(explore(story, limit), result.endless_loops)
 
   // **Nothing is listed twice,** and a missing scene is only ever reported as missing.
   claim result.endings.all_distinct(found => found.number)
   claim result.dead_ends.all_distinct(found => found.number)
   claim every found in result.dead_ends { is_written(story, found.number) }
-  claim every found in result.endless_loops { found.number < story.scenes.size }
   claim result.unseen.is_part_of(story)
+
+  // **The rest is as these functions' own claims describe it.**
+  claim result.crowd == largest_crowd(explore(story, limit))
   claim result.missing_scenes == names.missing_scenes(story)
   claim result.never_made == assignments.never_made(story)
   claim result.suspect_flags == names.suspect_flags(story)
 
   survey = Survey.of(explore(story, limit))
-  proof counts_exactly(survey.search)
-  proof entrances_are_points_of_no_return(survey.search)
-  proof every_trap_is_entered(story, opening(story))
-
-  endless_loops = endless_loops_found(survey.search)
-  prove every found in endless_loops {
-    if survey.search.is_finished {
-      traps_soonest(story, opening(story), found.route, found.number)
-    }
-  } by {
-    way_in_traps_soonest(survey.search, found.route, found.number)
-  }
-
-  // Any one loop shows that the story has a trap. Without this step, the proof needs a long search.
-  prove endless_loops.is_empty() or not is_free_of_traps(story, opening(story)) by {
-    if endless_loops.first() is some(found) {
-      shows_a_trap(story, opening(story), Route { moves: found.route })
-    }
-  }
-
   Findings {
     explored: survey.search.positions.size,
     is_finished: survey.search.is_finished,
     crowd: largest_crowd(survey.search),
     endings: endings_found(survey),
     dead_ends: dead_ends_found(survey),
-    endless_loops,
+    endless_loops: endless_loops_found(survey.search),
     unseen: unseen_in(survey),
     missing_scenes: names.missing_scenes(story),
     never_made: assignments.never_made(story),
@@ -186,15 +70,7 @@ pub fn examine(story: Story, limit: Limit, to: Size?) -> Findings {
   }
 }
 
-spec fn is_true_answer(story: Story, start: Position, asked: Asked, is_finished: Bool) -> Bool {
-  match asked.answer {
-    :route(route) => is_shortest_route_to(story, start, route, :visit(asked.scene))
-    :unseen(:impossible) => is_finished and is_impossible(story, start, :visit(asked.scene))
-    :unseen(:undecided) => not is_finished
-  }
-}
-
-spec fn is_listed(list: [Reached], number: Int) -> Bool {
+pub spec fn is_listed(list: [Reached], number: Int) -> Bool {
   any found in list { found.number == number }
 }
 
@@ -208,18 +84,6 @@ pub spec fn Unseen.is_part_of(self, story: Story) -> Bool {
 
 spec fn are_distinct_below(numbers: [Size], count: Int) -> Bool {
   numbers.all_distinct(number => number) and every number in numbers { number < count }
-}
-
-pub spec fn lists_the_impossible(story: Story, start: Position, unseen: Unseen) -> Bool {
-  (every number, scene in story.scenes {
-    unseen.scenes.has(number) == (scene.is_written and is_impossible(story, start, :visit(number)))
-  })
-    and (every choice in 0..story.choices.size {
-      unseen.choices.has(choice) == is_impossible(story, start, :offer(choice))
-    })
-    and every ending in 0..story.endings.size {
-      unseen.endings.has(ending) == is_impossible(story, start, :end(ending))
-    }
 }
 
 spec fn lists_the_seen(survey: Survey, found: Findings) -> Bool {
@@ -248,6 +112,7 @@ spec fn lists_the_unseen(survey: Survey, unseen: Unseen) -> Bool {
 // Whether this has each scene with an entrance, once, with a shortest way into that scene.
 spec fn lists_the_entrances(search: Search, list: [Reached]) -> Bool {
   list.all_distinct(found => found.number)
+    and (every found in list { found.number < search.story.scenes.size })
     and (every found in list { is_route_to_entrance(search, found.route, found.number) })
     and (every found in list { is_shortest_way_in(search, found.route, found.number) })
     and every position: Position {
@@ -298,7 +163,6 @@ fn dead_ends_found(survey: Survey) -> List<Reached> {
 
 fn endless_loops_found(search: Search) -> List<Reached> {
   claim lists_the_entrances(search, result)
-  claim every each in result { each.number < search.story.scenes.size }
 
   routes = loops.ways_in(search)
   var found = List<Reached>()

@@ -8,6 +8,7 @@ import ./assignment_rules { has_change_never_made }
 import ./findings { Findings }
 import ./names
 import ./play { opening }
+import ./promises { the_limit_is_kept }
 import ./reader { Mistake, Reader }
 import ./report
 import ./rules { reaches_at_least }
@@ -59,6 +60,7 @@ fn proofread(story: Story, limit: search.Limit, to: Size?) -> Reply {
   claim (result.exit.code == 1) == findings.examine(story, limit, to).lists_a_problem()
 
   found = findings.examine(story, limit, to)
+  proof the_limit_is_kept(story, limit, to)
   proof problems_are_real(story, limit, to)
   proof no_problem_is_missed(story, limit, to)
   proof a_sound_story_can_always_end(story, opening(story))

@@ -1,7 +1,11 @@
 // What the count of problems says about a story. Only claims use this module.
 import ./assignment_rules { has_change_never_made, is_never_made }
-import ./findings { Unseen, examine, lists_the_impossible }
+import ./findings { Unseen, examine }
 import ./play { Position, opening }
+import ./promises {
+  endless_loops_are_traps, lists_the_impossible, no_end_is_missed, routes_are_shortest,
+  the_impossible_is_listed,
+}
 import ./rules {
   Route, connects, destination, is_free_of_traps, is_impossible, is_point_of_no_return, is_route,
   is_route_to, is_trapped, is_written, outcome, stops,
@@ -82,6 +86,9 @@ pub proof fn problems_are_real(story: Story, limit: Limit, to: Size?) {
 
   if examine(story, limit, to) returns found {
     start = opening(story)
+    routes_are_shortest(story, limit, to)
+    the_impossible_is_listed(story, limit, to)
+    endless_loops_are_traps(story, limit, to)
 
     // The first entry of any list shows a fault.
     prove found.dead_ends.is_empty() or not is_sound(story, start) by {
@@ -131,6 +138,12 @@ pub proof fn no_problem_is_missed(story: Story, limit: Limit, to: Size?) {
       is_sound(story, opening(story))
     }
   }
+
+  if examine(story, limit, to) returns _ {
+    the_impossible_is_listed(story, limit, to)
+    no_end_is_missed(story, limit, to)
+    endless_loops_are_traps(story, limit, to)
+  }
 }
 
 pub proof fn problems_are_counted(story: Story, limit: Limit, to: Size?) {
@@ -143,6 +156,10 @@ pub proof fn problems_are_counted(story: Story, limit: Limit, to: Size?) {
   if examine(story, limit, to) returns found {
     if not found.is_finished { return }
     start = opening(story)
+    routes_are_shortest(story, limit, to)
+    the_impossible_is_listed(story, limit, to)
+    no_end_is_missed(story, limit, to)
+    endless_loops_are_traps(story, limit, to)
     prove every each in found.dead_ends {
       not is_impossible(story, start, :stuck(each.number))
     } by {
