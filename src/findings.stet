@@ -1,7 +1,7 @@
 // Everything that the proofreader has to say about a story, before it's put into words.
 import ./assignments
 import ./crowding { Crowd, largest_crowd }
-import ./loops { is_entrance, is_shortest_way_in }
+import ./loops { is_entrance, shuts_in_soonest }
 import ./names { MissingScene, SuspectFlag }
 import ./play { Move, Position, opening }
 import ./rules { destination, is_route_to, is_written }
@@ -109,12 +109,12 @@ spec fn lists_the_unseen(survey: Survey, unseen: Unseen) -> Bool {
     }
 }
 
-// Whether this has each scene with an entrance, once, with a shortest way into that scene.
+// Whether this has each scene with an entrance, once, with a shortest entrance route.
 spec fn lists_the_entrances(search: Search, list: [Reached]) -> Bool {
   list.all_distinct(found => found.number)
     and (every found in list { found.number < search.story.scenes.size })
     and (every found in list { is_route_to_entrance(search, found.route, found.number) })
-    and (every found in list { is_shortest_way_in(search, found.route, found.number) })
+    and (every found in list { shuts_in_soonest(search, found.route, found.number) })
     and every position: Position {
       if is_entrance(search, position) { is_listed(list, position.scene) }
     }
@@ -164,13 +164,13 @@ fn dead_ends_found(survey: Survey) -> List<Reached> {
 fn endless_loops_found(search: Search) -> List<Reached> {
   claim lists_the_entrances(search, result)
 
-  routes = loops.ways_in(search)
+  routes = loops.entrance_routes(search)
   var found = List<Reached>()
-  for number, way_in in routes {
+  for number, best in routes {
     invariant every each in found { each.number < number and routes[each.number] == each.route }
     invariant every scene in 0..number { routes[scene] is none or is_listed(found, scene) }
 
-    if way_in is some(route) { found.push(Reached { number, route }) }
+    if best is some(route) { found.push(Reached { number, route }) }
   }
 
   found

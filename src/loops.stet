@@ -1,4 +1,14 @@
 // Finds where a reader is left going round forever, with moves to make but no ending ahead.
+//
+// These terms go by what a search explored:
+// - An *exit* is a position where the story stops, or one with a move that was left unexplored.
+// - A reader is *shut in* at an explored position that has no route to an exit.
+// - A *fall* is a move that shuts a reader in, and its *brink* is the position that it's made from.
+// - An *entrance* is where a fall ends, or the start if a reader is shut in there.
+// - An *entrance route* leads from the start to an entrance, and isn't shut in until it gets there.
+//
+// A reader who's shut in is trapped, as rules.stet defines it. If the search finished, every
+// trapped reader is shut in too, and the entrances are exactly the points of no return.
 part proofs/loops
 
 import ./flag_rules { combination, same_move, same_move_leads_alike, same_things_happen }
@@ -38,7 +48,7 @@ pub spec fn is_entrance(search: Search, position: Position) -> Bool {
 
 // Whether a reader can follow this route, and its last move shuts them in, on arriving at this
 // scene. A route with no moves counts if they're shut in from the beginning.
-pub spec fn is_way_in(search: Search, route: [Move], scene: Int) -> Bool {
+pub spec fn shuts_in_on_arrival(search: Search, route: [Move], scene: Int) -> Bool {
   end = destination(search.start, route)
   is_route(search.story, search.start, route)
     and end.scene == scene
@@ -47,27 +57,27 @@ pub spec fn is_way_in(search: Search, route: [Move], scene: Int) -> Bool {
       or not is_shut_in(search, position_after(search.start, route, route.size - 1)))
 }
 
-pub spec fn is_shortest_way_in(search: Search, route: [Move], scene: Int) -> Bool {
-  is_way_in(search, route, scene) and every other: Route {
-    if is_way_in(search, other.moves, scene) { other.moves.size >= route.size }
+pub spec fn shuts_in_soonest(search: Search, route: [Move], scene: Int) -> Bool {
+  shuts_in_on_arrival(search, route, scene) and every other: Route {
+    if shuts_in_on_arrival(search, other.moves, scene) { other.moves.size >= route.size }
   }
 }
 
-spec fn are_shortest_ways_in(search: Search, routes: [List<Move>?]) -> Bool {
-  every scene, way_in in routes {
-    if way_in is some(route) {
-      is_shortest_way_in(search, route, scene)
+spec fn are_entrance_routes(search: Search, routes: [List<Move>?]) -> Bool {
+  every scene, best in routes {
+    if best is some(route) {
+      shuts_in_soonest(search, route, scene)
         and is_entrance(search, destination(search.start, route))
     }
   }
 }
 
-// Returns, for each scene, a shortest route that traps a reader on arriving there, if any does.
+// Returns, for each scene, a shortest entrance route that ends there, if any does.
 // Positions are numbered in the order of their routes, by length and then by choices, so the first
-// such move from the first position that has one settles a tie as well.
-pub fn ways_in(search: Search) -> List<List<Move>?> {
+// fall into a scene from its first brink settles a tie as well.
+pub fn entrance_routes(search: Search) -> List<List<Move>?> {
   claim result.size == search.story.scenes.size
-  claim are_shortest_ways_in(search, result)
+  claim are_entrance_routes(search, result)
   claim every position: Position {
     if is_entrance(search, position) { result.get(position.scene) is some(some(_)) }
   }
@@ -82,7 +92,7 @@ pub fn ways_in(search: Search) -> List<List<Move>?> {
   // One position can be the brink for thousands of scenes, so its moves are only listed once.
   distinct_brinks = Set.of(brinks.filter_map(brink => brink))
   for from in distinct_brinks {
-    invariant are_shortest_ways_in(search, routes)
+    invariant are_entrance_routes(search, routes)
     invariant can_leave[0] or routes[search.start.scene] is not none
     invariant every scene, brink in brinks {
       if brink is some(number) and not _rest.has(number) { routes[scene] is not none }
@@ -91,10 +101,8 @@ pub fn ways_in(search: Search) -> List<List<Move>?> {
     moves = moves_from(search.story, search.positions[from])
     spec earlier_routes = routes
     for done, move in moves {
-      invariant are_shortest_ways_in(search, routes)
-      invariant every scene, way_in in earlier_routes {
-        way_in is none or routes[scene] is not none
-      }
+      invariant are_entrance_routes(search, routes)
+      invariant every scene, best in earlier_routes { best is none or routes[scene] is not none }
 
       invariant every earlier in moves[..done] {
         if is_shut_in(search, earlier.to) and brinks.get(earlier.to.scene) == some(some(from)) {
@@ -163,8 +171,8 @@ fn Graph.of(search: Search) -> Graph {
   var sources: List<List<Size>> = List.filled_by(search.positions.size, _ => [])
   var exits = List<Size>()
   for from in 0..search.positions.size {
-    (targets, is_way_out) = ways_on(search, from)
-    if is_way_out { exits.push(from) }
+    Node { targets, is_an_exit } = node_at(search, from)
+    if is_an_exit { exits.push(from) }
     for done, to in targets {
       invariant are_sources(search, sources, from)
       invariant every earlier in 0..done { sources[targets[earlier]].has(from) }
@@ -176,30 +184,32 @@ fn Graph.of(search: Search) -> Graph {
   Graph { search, sources, exits }
 }
 
-// Returns the numbers of the positions that this one has a move to, and whether it's an exit.
-fn ways_on(search: Search, from: Size) -> (List<Int>, Bool) {
+// One position in the graph. `targets` has the numbers of those that it has a move to.
+data Node { targets: List<Int>, is_an_exit: Bool }
+
+fn node_at(search: Search, from: Size) -> Node {
   require from < search.positions.size
-  claim every to in result.0 { is_edge(search, from, to) }
+  claim every to in result.targets { is_edge(search, from, to) }
   claim every to in 0..search.positions.size {
-    if is_edge(search, from, to) { result.0.has(to) }
+    if is_edge(search, from, to) { result.targets.has(to) }
   }
 
-  claim result.1 == is_exit(search, from)
+  claim result.is_an_exit == is_exit(search, from)
 
   moves = moves_from(search.story, search.positions[from])
-  var targets = List<Int>(), is_way_out = moves.is_empty()
+  var targets = List<Int>(), is_an_exit = moves.is_empty()
   spec listed = moves
   for done, move in take moves {
     invariant every at in 0..done {
-      if search.number(listed[at].to) is some(to) { targets.has(to) } else { is_way_out }
+      if search.number(listed[at].to) is some(to) { targets.has(to) } else { is_an_exit }
     }
 
-    invariant if is_way_out { is_exit(search, from) } else { not listed.is_empty() }
+    invariant if is_an_exit { is_exit(search, from) } else { not listed.is_empty() }
 
-    if search.look_up(move.to) is some(to) { targets.push(to) } else { is_way_out = true }
+    if search.look_up(move.to) is some(to) { targets.push(to) } else { is_an_exit = true }
   }
 
-  (targets, is_way_out)
+  Node { targets, is_an_exit }
 }
 
 fn Graph.leads_to_an_exit(self) -> List<Bool> {
@@ -257,7 +267,7 @@ fn Graph.leads_to_an_exit(self) -> List<Bool> {
   can_leave
 }
 
-// Whether every exit is marked, only positions with a way out are, and those waiting are among
+// Whether every exit is marked, only positions that lead to one are, and those waiting are among
 // them.
 spec fn are_marked_rightly(search: Search, marks: [Bool], waiting: [Size]) -> Bool {
   marks.size == search.positions.size
@@ -293,7 +303,7 @@ spec fn are_first_brinks(search: Search, brinks: [Size?], count: Int) -> Bool {
     }
 }
 
-// Returns, for each scene, the first position from which one move traps a reader in that scene.
+// Returns, for each scene, the first brink with a fall into that scene.
 fn Graph.first_brinks(self, can_leave: [Bool]) -> List<Size?> {
   proved require can_leave.size == @search.positions.size
   proved require every at, is_open in can_leave {

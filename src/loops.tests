@@ -3,17 +3,17 @@ import ./search { Limit, explore }
 
 fn traps(source: Str, limit: Limit = 100) -> List<Text> {
   search = explore(Reader.read(source), limit)
-  ways_in(search).filter_map(way_in => {
-    route = try way_in
+  entrance_routes(search).filter_map(best => {
+    route = try best
     arrival = route.last()?.to else search.start
     search.story.scenes[arrival.scene].name
   })
 }
 
-// Returns the labels of the choices on the way into the story's first scene.
-fn way_into_first_scene(source: Str) -> Text {
+// Returns the labels of the choices on the entrance route into the story's first scene.
+fn route_into_first_scene(source: Str) -> Text {
   search = explore(Reader.read(source), 100)
-  route = ways_in(search)[0] else return "no way in"
+  route = entrance_routes(search)[0] else return "no entrance"
   route
     .map(move => move.choice.map(number => search.story.choices[number].label) else "jump")
     .join(", ")
@@ -49,7 +49,7 @@ test "a loop isn't a trap until all of it has been explored" {
 }
 
 // Here and below, `lamp = lamp` makes the lamp matter, so that a scene has two different traps.
-test "a trap with two ways in is named by both, and a scene with two traps only once" {
+test "a trap with two entrances is named by both, and a scene with two traps only once" {
   source = """
     def start():
       choice("Fall", pit)
@@ -74,7 +74,7 @@ test "a trap is reported at the limit, if all of it was explored" {
   expect traps(source, 2) == ["pit"]
 }
 
-test "a shorter way in wins, even if a longer one has earlier choices and a nearer trap" {
+test "a shorter route in wins, even if a longer one has earlier choices and a nearer trap" {
   source = """
     def tunnel(): goto(well)
     def well(): lamp = lamp; goto(tunnel)
@@ -88,7 +88,7 @@ test "a shorter way in wins, even if a longer one has earlier choices and a near
       choice("Leave", out)
     def out(): ending("Out")
     """
-  expect way_into_first_scene(source) == "Short way, Trapdoor"
+  expect route_into_first_scene(source) == "Short way, Trapdoor"
 }
 
 test "of two choices in one scene, the earlier wins, even if the later one's trap was found first" {
@@ -104,7 +104,7 @@ test "of two choices in one scene, the earlier wins, even if the later one's tra
       choice("Leave", out)
     def out(): ending("Out")
     """
-  expect way_into_first_scene(source) == "Inn, Trapdoor"
+  expect route_into_first_scene(source) == "Inn, Trapdoor"
 }
 
 test "a tie is settled where the routes first differ, and not by their last choices" {
@@ -123,10 +123,10 @@ test "a tie is settled where the routes first differ, and not by their last choi
       choice("Trapdoor", tunnel, lamp=True)
     def out(): ending("Out")
     """
-  expect way_into_first_scene(source) == "Inn, Trapdoor"
+  expect route_into_first_scene(source) == "Inn, Trapdoor"
 }
 
-test "the way in may pass through its own scene, while the reader can still leave" {
+test "an entrance route may pass through its own scene, while the reader can still leave" {
   source = """
     def hall():
       if not locked: choice("Leave", out)
@@ -134,5 +134,5 @@ test "the way in may pass through its own scene, while the reader can still leav
     def start(): goto(hall)
     def out(): ending("Out")
     """
-  expect way_into_first_scene(source) == "jump, Lock the door"
+  expect route_into_first_scene(source) == "jump, Lock the door"
 }

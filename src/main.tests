@@ -184,7 +184,7 @@ test "a problem that's found before the limit gives exit code 1, and not 3" with
   expect_run(source, "story.py --limit 2", CommandResult { exit_code: 1, stdout })
 }
 
-test "each way into an endless loop is shown" with scenarios {
+test "each entrance to an endless loop is shown" with scenarios {
   source = """
     def start():
         choice("Jump in the well", well)
@@ -232,7 +232,7 @@ test "each way into an endless loop is shown" with scenarios {
   expect_run(source, "story.py", CommandResult { exit_code: 1, stdout })
 }
 
-test "the earliest of equal ways in is shown, with the flags at its end" with scenarios {
+test "the earliest of equal routes into a loop is shown, with the flags at its end" with scenarios {
   source = """
     def start():
         choice("Jump in the well", well)
@@ -288,7 +288,7 @@ test "the earliest of equal ways in is shown, with the flags at its end" with sc
   expect_run(source, "story.py", CommandResult { exit_code: 1, stdout })
 }
 
-test "the way in is shown at the limit too" with scenarios {
+test "the route into a loop is shown at the limit too" with scenarios {
   source = """
     def start():
         choice("Jump in the well", well)

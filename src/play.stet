@@ -8,13 +8,13 @@ import ./story { Arm, Change, Condition, Step, Story }
 // A scene, and the flags that a reader arrives there with.
 pub data Position { scene: Size, flags: Flags }
 
-// A way to leave a scene without making a choice.
+// How a reader leaves a scene without making a choice.
 pub type Departure = jump(scene: Size) | end(ending: Size)
 
 // What came of playing a scene.
 pub data Turn { flags: Flags, offered: List<Size>, departure: Departure? }
 
-// A way on from a scene. A jump has no choice.
+// What takes a reader from one scene to the next. A jump has no choice.
 pub data Move { choice: Size?, to: Position }
 
 pub fn opening(story: Story) -> Position {

@@ -1,6 +1,6 @@
 import ./reader { Reader }
 
-// Describes each way on from the first scene, with the flags that are true afterward.
+// Describes each move from the first scene, with the flags that are true afterward.
 fn first_moves(source: Str) -> List<Text> {
   story = Reader.read(source)
   moves_from(story, opening(story)).map(move => {

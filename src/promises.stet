@@ -3,7 +3,8 @@
 // that returns. Only claims use this module.
 import ./findings { Asked, Unseen, examine, is_listed }
 import ./loops {
-  entrances_are_points_of_no_return, every_trap_is_entered, shows_a_trap, way_in_traps_soonest,
+  entrances_are_points_of_no_return, every_trap_is_entered, shows_a_trap,
+  entrance_route_traps_soonest,
 }
 import ./play { Position, opening }
 import ./rules {
@@ -134,7 +135,7 @@ pub proof fn endless_loops_are_traps(story: Story, limit: Limit, to: Size?) {
   prove every each in found.endless_loops {
     if found.is_finished { traps_soonest(story, start, each.route, each.number) }
   } by {
-    way_in_traps_soonest(search, each.route, each.number)
+    entrance_route_traps_soonest(search, each.route, each.number)
   }
 
   // Any one loop shows that the story has a trap. Without this step, the proof needs a long search.

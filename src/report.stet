@@ -160,14 +160,14 @@ fn scene_with_route(story: Story, reached: Reached, fate: Str) -> Text {
 fn directions(story: Story, route: [Move], fate: Str) -> Text {
   var text = "", scene = story.start
   for move in route {
-    text.add("\n    {story.scenes[scene].name}: {way_on(story, move)}")
+    text.add("\n    {story.scenes[scene].name}: {move_in_words(story, move)}")
     scene = move.to.scene
   }
 
   "{text}\n    {story.scenes[scene].name}: {fate}"
 }
 
-fn way_on(story: Story, move: Move) -> Text {
+fn move_in_words(story: Story, move: Move) -> Text {
   number = move.choice else return "jumps to {story.scenes[move.to.scene].name}"
   "choose {quoted(story.choices[number].label)} (line {story.choices[number].line})"
 }

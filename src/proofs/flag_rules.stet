@@ -72,7 +72,7 @@ proof fn closed_has_all_within(
   }
 }
 
-// Two arrivals that are the same combination are offered the same choices, and leave the same way.
+// Two arrivals that are the same combination get the same choices, jump or ending.
 pub proof fn same_things_happen(story: Story, a: Position, b: Position) {
   require combination(story, a) == combination(story, b)
   claim a.scene == b.scene and stops(story, a) == stops(story, b)

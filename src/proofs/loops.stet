@@ -225,7 +225,7 @@ proof fn stays_unmarked(search: Search, marks: [Bool], at: Int, route: [Move]) {
   move_is_in_graph(search, from, last.to)
 }
 
-// A shorter way in would make its last move from an earlier position.
+// A shorter entrance route would make its last move from an earlier position.
 proof fn first_brink_is_nearest(search: Search, from: Int, route: [Move], last: Move) {
   require 0 <= from < search.positions.size
   require connects(search.story, search.start, route, search.positions[from])
@@ -238,11 +238,11 @@ proof fn first_brink_is_nearest(search: Search, from: Int, route: [Move], last: 
     }
   }
 
-  claim is_shortest_way_in(search, route + [last], last.to.scene)
+  claim shuts_in_soonest(search, route + [last], last.to.scene)
   claim is_entrance(search, last.to)
 
   prove every other: Route {
-    if is_way_in(search, other.moves, last.to.scene) { other.moves.size > route.size }
+    if shuts_in_on_arrival(search, other.moves, last.to.scene) { other.moves.size > route.size }
   } by {
     if other.moves.last() is some(move) {
       before = Route { moves: other.moves[..other.moves.size - 1] }
@@ -308,16 +308,16 @@ pub proof fn entrances_are_points_of_no_return(search: Search) {
   }
 }
 
-pub proof fn way_in_traps_soonest(search: Search, route: [Move], scene: Int) {
-  require search.is_finished and is_shortest_way_in(search, route, scene)
+pub proof fn entrance_route_traps_soonest(search: Search, route: [Move], scene: Int) {
+  require search.is_finished and shuts_in_soonest(search, route, scene)
   claim traps_soonest(search.story, search.start, route, scene)
 
-  way_in_is_where_trapped(search, route, scene)
+  shutting_in_is_trapping(search, route, scene)
 }
 
-proof fn way_in_is_where_trapped(search: Search, route: [Move], scene: Int) {
+proof fn shutting_in_is_trapping(search: Search, route: [Move], scene: Int) {
   require search.is_finished and is_route(search.story, search.start, route)
-  claim is_way_in(search, route, scene)
+  claim shuts_in_on_arrival(search, route, scene)
     == traps_on_arrival(search.story, search.start, route, scene)
 
   prove every count in 0..=route.size {
