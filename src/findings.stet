@@ -1,5 +1,5 @@
 // Everything that the proofreader has to say about a story, before it's put into words.
-import ./assignments
+import ./flag_changes
 import ./crowding { Crowd, largest_crowd }
 import ./loops { is_entrance, shuts_in_soonest }
 import ./names { MissingScene, SuspectFlag }
@@ -51,7 +51,7 @@ pub fn examine(story: Story, limit: Limit, to: Size?) -> Findings {
   // **The rest is as these functions' own claims describe it.**
   claim result.crowd == largest_crowd(explore(story, limit))
   claim result.missing_scenes == names.missing_scenes(story)
-  claim result.never_made == assignments.never_made(story)
+  claim result.never_made == flag_changes.never_made(story)
   claim result.suspect_flags == names.suspect_flags(story)
 
   survey = Survey.of(explore(story, limit))
@@ -64,7 +64,7 @@ pub fn examine(story: Story, limit: Limit, to: Size?) -> Findings {
     endless_loops: endless_loops_found(survey.search),
     unseen: unseen_in(survey),
     missing_scenes: names.missing_scenes(story),
-    never_made: assignments.never_made(story),
+    never_made: flag_changes.never_made(story),
     suspect_flags: names.suspect_flags(story),
     asked: to.map(scene => Asked { scene, answer: answer_for(survey, scene) }),
   }

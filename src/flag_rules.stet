@@ -5,10 +5,10 @@ part proofs/flag_rules
 import ./flags { Flags, same_values_are_equal }
 import ./play { Move, Position }
 import ./rules {
-  Reading, after_arms, after_changes, after_step, after_steps, happens, is_met, leads, outcome,
+  Reading, after_arms, after_consequences, after_step, after_steps, happens, is_met, leads, outcome,
   stops,
 }
-import ./story { Arm, Change, Condition, Step, Story }
+import ./story { Arm, Consequence, Condition, Step, Story }
 import ./survey { Event }
 import ./ways { Goal }
 
@@ -49,7 +49,7 @@ pub spec fn steps_reach(steps: [Step], at: Int, goal: Goal, flag: Size) -> Bool 
 
 pub spec fn step_reaches(step: Step, goal: Goal, flag: Size) -> Bool {
   match step {
-    :assign(changed, value, _) => is_test_in(goal, value) or (goal is :bottom and changed != flag)
+    :change(changed, value, _) => is_test_in(goal, value) or (goal is :bottom and changed != flag)
     :branch(arms) => arms_reach(arms, 0, goal, flag)
     :offer(choice) => goal == :offer(choice) or goal is :bottom
     :jump(scene) => goal == :jump(scene)
@@ -73,15 +73,15 @@ pub spec fn scene_reaches(story: Story, scene: Size, goal: Goal, flag: Size) -> 
   scene < story.scenes.size and steps_reach(story.scenes[scene].steps, 0, goal, flag)
 }
 
-pub spec fn leaves_alone(changes: [Change], flag: Size) -> Bool {
-  every change in changes { change.flag != flag }
+pub spec fn leaves_alone(consequences: [Consequence], flag: Size) -> Bool {
+  every consequence in consequences { consequence.flag != flag }
 }
 
 // Whether some way gets from the top of one scene to the top of the next without setting the flag.
 pub spec fn carries(story: Story, from: Size, to: Size, flag: Size) -> Bool {
   scene_reaches(story, from, :jump(to), flag) or any number, choice in story.choices {
     choice.target == to
-      and leaves_alone(choice.changes, flag)
+      and leaves_alone(choice.consequences, flag)
       and scene_reaches(story, from, :offer(number), flag)
   }
 }

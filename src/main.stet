@@ -4,7 +4,7 @@
 import cli
 import io
 import system
-import ./assignment_rules { has_change_never_made }
+import ./flag_change_rules { has_flag_change_never_made }
 import ./findings { Findings }
 import ./names
 import ./play { opening }
@@ -49,7 +49,7 @@ fn proofread(story: Story, limit: search.Limit, to: Size?) -> Reply {
   claim if result.exit.code == 0 { can_always_end(story, opening(story)) }
 
   // The harm: no way gets to some flag change, and the writers are told that nothing was found.
-  claim if has_change_never_made(story) { result.exit.code == 1 }
+  claim if has_flag_change_never_made(story) { result.exit.code == 1 }
 
   // **1 means that something is really wrong,** and 3 that the limit came before any problem did.
   claim if result.exit.code == 1 { not is_faultless }

@@ -126,12 +126,13 @@ fn link_by(story: Story, from: Size, way: Way) -> Link? {
   :offer(number) = way.goal else return none
   choice = story.choices[number]
   var set = way.set
-  for done, change in choice.changes {
+  for done, consequence in choice.consequences {
     invariant every flag: Size {
-      set.is_true(flag) == (way.set.is_true(flag) or not leaves_alone(choice.changes[..done], flag))
+      set.is_true(flag)
+        == (way.set.is_true(flag) or not leaves_alone(choice.consequences[..done], flag))
     }
 
-    set.set(change.flag, true)
+    set.set(consequence.flag, true)
   }
 
   Link { from, to: choice.target, set }
@@ -222,7 +223,7 @@ spec fn takes(story: Story, way: Way, to: Size, flag: Size) -> Bool {
     :jump(scene) => scene == to
     :offer(number) => story.choices.get(number) is some(choice)
       and choice.target == to
-      and leaves_alone(choice.changes, flag)
+      and leaves_alone(choice.consequences, flag)
     :test(_) | :bottom => false
   }
 }

@@ -1,9 +1,9 @@
 // Works out what one scene does for one reader.
 import ./flags { Flags }
 import ./rules {
-  Reading, after_arms, after_changes, after_step, after_steps, is_met, leads, outcome, stops,
+  Reading, after_arms, after_consequences, after_step, after_steps, is_met, leads, outcome, stops,
 }
-import ./story { Arm, Change, Condition, Step, Story }
+import ./story { Arm, Consequence, Condition, Step, Story }
 
 // A scene, and the flags that a reader arrives there with.
 pub data Position { scene: Size, flags: Flags }
@@ -55,7 +55,11 @@ pub fn moves_from(story: Story, position: Position) -> List<Move> {
 
   for number in turn.offered {
     choice = story.choices[number]
-    to = Position { scene: choice.target, flags: with_changes(turn.flags, choice.changes) }
+    to = Position {
+      scene: choice.target,
+      flags: with_consequences(turn.flags, choice.consequences),
+    }
+
     moves.push(Move { choice: number, to })
   }
 
@@ -79,7 +83,7 @@ fn Turn.run_step(edit self, step: Step) {
   claim @reading() == after_step(step, (old self).reading())
 
   match step {
-    :assign(flag, value, _) => @flags.set(flag, holds(value, @flags))
+    :change(flag, value, _) => @flags.set(flag, holds(value, @flags))
     :branch(arms) => @run_branch(arms)
     :offer(choice) => @offered.push(choice)
     :jump(scene) => @depart(:jump(scene))
@@ -113,10 +117,10 @@ fn holds(condition: Condition, flags: Flags) -> Bool {
   }
 }
 
-fn with_changes(before: Flags, changes: [Change]) -> Flags {
-  claim result == after_changes(changes, before)
+fn with_consequences(before: Flags, consequences: [Consequence]) -> Flags {
+  claim result == after_consequences(consequences, before)
 
   var flags = before
-  for change in changes { flags.set(change.flag, change.value) }
+  for consequence in consequences { flags.set(consequence.flag, consequence.value) }
   flags
 }

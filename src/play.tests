@@ -36,7 +36,7 @@ test "a condition sees the flags as they are on its line" {
   expect first_moves(source) == ["early seen"]
 }
 
-test "a choice's changes come after the scene's, and don't reach the other choices" {
+test "a choice's consequences come after the scene's flag changes, and don't reach other choices" {
   source = """
     def start():
       choice("", a, lit=False, wet=True)

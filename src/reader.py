@@ -6,7 +6,7 @@ import warnings
 from contextlib import suppress
 from types import EllipsisType
 
-from stet import Arm, Assignment, Change, Choice, Condition, Ending, Flag, Mistake, Scene, Step, Story, Unreadable
+from stet import Arm, Choice, Condition, Consequence, Ending, Flag, FlagChange, Mistake, Scene, Step, Story, Unreadable
 
 # Prose with a stray backslash makes the parser print a warning.
 warnings.simplefilter("ignore")
@@ -64,7 +64,7 @@ class StoryReader:
     def __init__(self):
         self.scenes, self.scene_numbers = [], {}
         self.flags, self.flag_numbers = [], {}
-        self.choices, self.endings, self.assignments, self.mistakes = [], [], [], []
+        self.choices, self.endings, self.flag_changes, self.mistakes = [], [], [], []
         self.current_scene = None
 
     def read(self, module):
@@ -79,7 +79,8 @@ class StoryReader:
             self.mistakes.append(Mistake(None, "the story needs a scene named start"))
         if self.mistakes:
             raise Unreadable(self.mistakes)
-        return Story(self.scenes, self.flags, self.choices, self.endings, self.assignments, self.scene_numbers["start"])
+        start = self.scene_numbers["start"]
+        return Story(self.scenes, self.flags, self.choices, self.endings, self.flag_changes, start)
 
     def read_each(self, nodes, read_one):
         """Carries on after a mistake, so that one run points out all of them."""
@@ -129,8 +130,8 @@ class StoryReader:
         match node:
             case ast.Assign([ast.Name(name)], value):
                 flag = self.flag_set(name, node)
-                self.assignments.append(Assignment(flag, self.current_scene, node.lineno))
-                return Step.assign(flag, self.condition(value), len(self.assignments) - 1)
+                self.flag_changes.append(FlagChange(flag, self.current_scene, node.lineno))
+                return Step.change(flag, self.condition(value), len(self.flag_changes) - 1)
             case ast.If():
                 return Step.branch(self.read_each(split_if(node), self.arm))
             case ast.Expr(ast.Call(ast.Name(name)) as call) if name in USAGE:
@@ -152,11 +153,11 @@ class StoryReader:
     def call(self, name, node):
         match name, node.args, node.keywords:
             case "choice", [ast.Constant(str(label)), ast.Name(target)], keywords:
-                changes = [self.change(keyword) for keyword in keywords]
-                if len({change.flag for change in changes}) < len(changes):
+                consequences = [self.consequence(keyword) for keyword in keywords]
+                if len({consequence.flag for consequence in consequences}) < len(consequences):
                     raise Misread(node, "this choice sets the same flag twice")
                 target = self.scene_named(target, node)
-                self.choices.append(Choice(as_utf8(label), self.current_scene, node.lineno, target, changes))
+                self.choices.append(Choice(as_utf8(label), self.current_scene, node.lineno, target, consequences))
                 return Step.offer(len(self.choices) - 1)
             case "goto", [ast.Name(target)], []:
                 return Step.jump(self.scene_named(target, node))
@@ -167,10 +168,10 @@ class StoryReader:
                 return None
         raise Misread(node, f"expected {USAGE[name]}")
 
-    def change(self, node):
+    def consequence(self, node):
         match node:
             case ast.keyword(str(name), ast.Constant(bool(value))):
-                return Change(self.flag_set(name, node), value)
+                return Consequence(self.flag_set(name, node), value)
         raise Misread(node, "a choice can only set a flag to True or False")
 
     def condition(self, node, depth=0):

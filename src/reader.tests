@@ -1,5 +1,5 @@
 // These tests call the real Python, in its sandbox.
-import ./story { Arm, Assignment, Change, Choice, Ending, Flag, Scene }
+import ./story { Arm, FlagChange, Consequence, Choice, Ending, Flag, Scene }
 
 fn mistakes_in(source: [u8]) -> List<Text> {
   _ = Reader.read(source) catch e {
@@ -34,7 +34,7 @@ test "choices, flag changes and jumps are extracted" {
     Arm { condition: :otherwise, steps: [:jump(2)] },
   ]
 
-  steps: List<story.Step> = [:assign(1, :negated(:flag(0)), 0), :branch(arms)]
+  steps: List<story.Step> = [:change(1, :negated(:flag(0)), 0), :branch(arms)]
   expect story.start == 1
   expect story.scenes == [
     Scene { name: "cave", line: 3, is_written: true, steps: [:end(0)], named_on: [10] },
@@ -45,10 +45,10 @@ test "choices, flag changes and jumps are extracted" {
     Flag { name: "lit", initial: true, set_on: [10], tested_on: [8, 9] },
     Flag { name: "seen", initial: none, set_on: [8], tested_on: [9, 11] },
   ]
-  changes: List<Change> = [Change { flag: 0, value: false }]
-  expect story.choices == [Choice { label: "Enter", scene: 1, line: 10, target: 0, changes }]
+  consequences: List<Consequence> = [Consequence { flag: 0, value: false }]
+  expect story.choices == [Choice { label: "Enter", scene: 1, line: 10, target: 0, consequences }]
   expect story.endings == [Ending { title: "Home", scene: 0, line: 3 }]
-  expect story.assignments == [Assignment { flag: 1, scene: 1, line: 8 }]
+  expect story.flag_changes == [FlagChange { flag: 1, scene: 1, line: 8 }]
 }
 
 test "an else is told from an elif that's always met" {

@@ -4,7 +4,7 @@ import ./crowding { Crowd }
 import ./findings { Asked, Findings, Reached, Unseen }
 import ./names { MissingScene, SuspectFlag, Suspicion }
 import ./play { Move, Position }
-import ./story { Assignment, Story }
+import ./story { FlagChange, Story }
 import ./survey { Verdict }
 
 pub fn render(story: Story, found: Findings) -> Text {
@@ -30,7 +30,7 @@ pub fn render(story: Story, found: Findings) -> Text {
     section("Missing scenes", found.missing_scenes.map(missing => missing_entry(story, missing))),
     section(
       "Flag changes that can never be made",
-      found.never_made.map(number => assignment_entry(story, number)),
+      found.never_made.map(number => flag_change_entry(story, number)),
     ),
     section("Flags that look misspelled", found.suspect_flags.map(flag => flag_entry(story, flag))),
     section("Route asked for", asked),
@@ -114,8 +114,8 @@ fn missing_entry(story: Story, missing: MissingScene) -> Text {
   "{entry}, and looks like {story.scenes[other].name}"
 }
 
-fn assignment_entry(story: Story, number: Size) -> Text {
-  Assignment { flag, scene, line } = story.assignments[number]
+fn flag_change_entry(story: Story, number: Size) -> Text {
+  FlagChange { flag, scene, line } = story.flag_changes[number]
   "{story.flags[flag].name} in {story.scenes[scene].name} (line {line})"
 }
 

@@ -3,7 +3,7 @@
 import ./flag_rules { combination }
 import ./flags { Flags }
 import ./play { Departure, Move, Position }
-import ./story { Arm, Change, Condition, Step, Story }
+import ./story { Arm, Consequence, Condition, Step, Story }
 import ./survey { Event }
 
 // How things stand partway through a scene.
@@ -36,7 +36,7 @@ pub spec fn after_step(step: Step, now: Reading) -> Reading {
   claim if now.departure is none { result.is_consistent() }
 
   match step {
-    :assign(flag, value, _) => Reading {
+    :change(flag, value, _) => Reading {
       ..now,
       flags: now.flags.changed(flag, is_met(value, now.flags)),
     }
@@ -67,9 +67,9 @@ pub spec fn outcome(story: Story, position: Position) -> Reading {
   after_steps(scene.steps, 0, arrival)
 }
 
-pub spec fn after_changes(changes: [Change], flags: Flags) -> Flags {
-  last = changes.last() else return flags
-  after_changes(changes[..changes.size - 1], flags).changed(last.flag, last.value)
+pub spec fn after_consequences(consequences: [Consequence], flags: Flags) -> Flags {
+  last = consequences.last() else return flags
+  after_consequences(consequences[..consequences.size - 1], flags).changed(last.flag, last.value)
 }
 
 // Whether a reader can get from one position to the next by this choice, or by a jump if it's none.
@@ -79,7 +79,7 @@ pub spec fn leads(story: Story, from: Position, choice: Size?, to: Position) -> 
   end.offered.has(taken)
     and taken < story.choices.size
     and to.scene == story.choices[taken].target
-    and to.flags == after_changes(story.choices[taken].changes, end.flags)
+    and to.flags == after_consequences(story.choices[taken].consequences, end.flags)
 }
 
 // These have no limit on their size, as a plain List would, so a claim about every Route covers

@@ -1,5 +1,5 @@
 // What the count of problems says about a story. Only claims use this module.
-import ./assignment_rules { has_change_never_made, is_never_made }
+import ./flag_change_rules { has_flag_change_never_made, is_never_made }
 import ./findings { Unseen, examine }
 import ./play { Position, opening }
 import ./promises {
@@ -27,7 +27,7 @@ pub spec fn is_sound(story: Story, start: Position) -> Bool {
     and (every choice in 0..story.choices.size { can_happen(story, start, :offer(choice)) })
     and (every ending in 0..story.endings.size { can_happen(story, start, :end(ending)) })
     and is_free_of_traps(story, start)
-    and not has_change_never_made(story)
+    and not has_flag_change_never_made(story)
 }
 
 // Whether a reader can still get to an ending, whatever they've chosen so far.
@@ -53,7 +53,7 @@ pub spec fn fault_count(story: Story, start: Position) -> Int {
     + scenes.count(scene => is_unreachable(story, start, scene))
     + range_list(0, story.choices.size).count(choice => is_never_offered(story, start, choice))
     + range_list(0, story.endings.size).count(ending => is_never_reached(story, start, ending))
-    + range_list(0, story.assignments.size).count(assignment => is_never_made(story, assignment))
+    + range_list(0, story.flag_changes.size).count(flag_change => is_never_made(story, flag_change))
 }
 
 spec fn is_dead_end(story: Story, start: Position, scene: Int) -> Bool {
@@ -196,8 +196,8 @@ pub proof fn problems_are_counted(story: Story, limit: Limit, to: Size?) {
     )
     size_is_count(
       found.never_made,
-      story.assignments.size,
-      assignment => is_never_made(story, assignment),
+      story.flag_changes.size,
+      flag_change => is_never_made(story, flag_change),
     )
   }
 }

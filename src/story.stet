@@ -1,12 +1,12 @@
-// A story as it was written. Scenes, flags, choices, endings and assignments refer to each other by
-// their positions in the Story's lists.
+// A story as it was written. Scenes, flags, choices, endings and flag changes refer to each other
+// by their positions in the Story's lists.
 
 pub data Story {
   scenes: List<Scene>,
   flags: List<Flag>,
   choices: List<Choice>,
   endings: List<Ending>,
-  assignments: List<Assignment>,
+  flag_changes: List<FlagChange>,
   start: Size,
 }
 
@@ -18,15 +18,24 @@ pub data Scene { name: Text, line: Size, is_written: Bool, steps: List<Step>, na
 // inside scenes.
 pub data Flag { name: Text, initial: Bool?, set_on: List<Size>, tested_on: List<Size> }
 
-pub data Choice { label: Text, scene: Size, line: Size, target: Size, changes: List<Change> }
-pub data Change { flag: Size, value: Bool }
+pub data Choice {
+  label: Text,
+  scene: Size,
+  line: Size,
+  target: Size,
+  consequences: List<Consequence>,
+}
+
+// A `flag=True` or `flag=False` in a choice, which sets the flag if a reader picks that choice.
+pub data Consequence { flag: Size, value: Bool }
+
 pub data Ending { title: Text, scene: Size, line: Size }
 
 // A `flag = condition` in a scene. They're numbered in written order.
-pub data Assignment { flag: Size, scene: Size, line: Size }
+pub data FlagChange { flag: Size, scene: Size, line: Size }
 
 pub type Step =
-  | assign(flag: Size, value: Condition, assignment: Size)
+  | change(flag: Size, value: Condition, flag_change: Size)
   | branch(arms: List<Arm>)
   | offer(choice: Size)
   | jump(scene: Size)

@@ -104,7 +104,7 @@ fn through_step(step: Step, blank: Flags) -> Ways {
   claim every goal: Goal, flag: Size { result.reach(goal, flag) == step_reaches(step, goal, flag) }
 
   match step {
-    :assign(flag, value, _) => {
+    :change(flag, value, _) => {
       var set = blank
       set.set(flag, true)
       Ways { bottom: set, others: tests_in(value, blank) }

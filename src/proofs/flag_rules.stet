@@ -86,7 +86,7 @@ pub spec fn same_move(story: Story, from: Position, move: Move) -> Position {
   flags = outcome(story, from).flags
   number = move.choice else return Position { scene: move.to.scene, flags }
   choice = story.choices.get(number) else return move.to
-  Position { scene: move.to.scene, flags: after_changes(choice.changes, flags) }
+  Position { scene: move.to.scene, flags: after_consequences(choice.consequences, flags) }
 }
 
 // After the same move, they're the same combination again.
@@ -100,7 +100,7 @@ pub proof fn same_move_leads_alike(story: Story, a: Position, b: Position, move:
   right = outcome(story, b).flags
   other = same_move(story, b, move)
   if move.choice is some(number) {
-    changes_act_alike(story.choices[number].changes, left, right)
+    consequences_act_alike(story.choices[number].consequences, left, right)
   }
 
   prove every flag: Size {
@@ -206,7 +206,7 @@ proof fn step_runs_alike(step: Step, a: Reading, b: Reading) {
     }
   }
 
-  if step is :assign(_, value, _) { is_met_alike(value, a.flags, b.flags) }
+  if step is :change(_, value, _) { is_met_alike(value, a.flags, b.flags) }
   if step is :branch(arms) { arms_run_alike(arms, 0, a, b) }
 }
 
@@ -281,14 +281,16 @@ proof fn is_met_alike(condition: Condition, a: Flags, b: Flags) {
   }
 }
 
-proof fn changes_act_alike(changes: [Change], a: Flags, b: Flags) {
+proof fn consequences_act_alike(consequences: [Consequence], a: Flags, b: Flags) {
   require a.room() == b.room()
-  claim after_changes(changes, a).room() == after_changes(changes, b).room()
+  claim after_consequences(consequences, a).room() == after_consequences(consequences, b).room()
   claim every flag: Size {
-    if differs(after_changes(changes, a), after_changes(changes, b), flag) {
-      differs(a, b, flag) and leaves_alone(changes, flag)
+    if differs(after_consequences(consequences, a), after_consequences(consequences, b), flag) {
+      differs(a, b, flag) and leaves_alone(consequences, flag)
     }
   }
 
-  if changes.size > 0 { changes_act_alike(changes[..changes.size - 1], a, b) }
+  if consequences.size > 0 {
+    consequences_act_alike(consequences[..consequences.size - 1], a, b)
+  }
 }

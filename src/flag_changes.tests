@@ -3,7 +3,7 @@ import ./reader { Reader }
 // Names the flag of each change that's never made, in a scene with these lines.
 fn never_made_in(lines: [Str]) -> List<Text> {
   story = Reader.read("def start():\n  {lines.join("\n  ")}")
-  never_made(story).map(number => story.flags[story.assignments[number].flag].name)
+  never_made(story).map(number => story.flags[story.flag_changes[number].flag].name)
 }
 
 test "each change below a jump or an ending is listed, at any depth, even on the same line" {
@@ -24,6 +24,6 @@ test "a way can take any part, whatever its condition" {
   expect never_made_in(lines) == ["b"]
 }
 
-test "a choice's own changes are never listed" {
+test "a choice's consequences are never listed" {
   expect never_made_in(["goto(x)", "choice('', x, a=True)"]).is_empty()
 }

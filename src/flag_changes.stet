@@ -1,5 +1,5 @@
 // Finds the flag changes that no way down their scene gets to. This needs no exploration.
-import ./assignment_rules { arms_get_to, is_never_made, steps_get_to }
+import ./flag_change_rules { arms_get_to, is_never_made, steps_get_to }
 import ./story { Arm, Step, Story }
 
 pub fn never_made(story: Story) -> List<Size> {
@@ -7,7 +7,7 @@ pub fn never_made(story: Story) -> List<Size> {
   claim every at in 1..result.size { result[at - 1] < result[at] }
   claim result.all_distinct(number => number)
 
-  var is_reached = List.filled(story.assignments.size, false)
+  var is_reached = List.filled(story.flag_changes.size, false)
   for done, scene in story.scenes {
     invariant every number, is_marked in is_reached {
       is_marked == any at in 0..done { steps_get_to(story.scenes[at].steps, 0, number) }
@@ -24,7 +24,7 @@ pub fn never_made(story: Story) -> List<Size> {
   numbers
 }
 
-// Marks each assignment that a way gets to, and returns whether any way gets to the bottom.
+// Marks each flag change that a way gets to, and returns whether any way gets to the bottom.
 fn follow_steps(steps: [Step], edit is_reached: List<Bool>) -> Bool {
   claim result == steps_get_to(steps, 0, none)
   claim is_reached.size == (old is_reached).size
@@ -40,7 +40,7 @@ fn follow_steps(steps: [Step], edit is_reached: List<Bool>) -> Bool {
     }
 
     match step {
-      :assign(_, _, number) => is_reached[number] = true
+      :change(_, _, number) => is_reached[number] = true
       :branch(arms) => if not follow_arms(arms, edit is_reached) { return false }
       :offer(_) => {}
       :jump(_) | :end(_) => return false
