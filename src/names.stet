@@ -10,6 +10,12 @@ pub type Suspicion = never_set | never_tested | near_duplicate
 pub data SuspectFlag { flag: Size, suspicion: Suspicion, resembles: Size? }
 pub data MissingScene { scene: Size, resembles: Size? }
 
+// For a name that's wrong anyway, a likeness is only a hint, so it can be a loose one.
+const max_typos_in_a_hint = 2
+
+// A flag that's both set and tested is blamed for its likeness alone, so that has to be closer.
+const max_typos_to_blame = 1
+
 // Python puts the story's names into NFKC as it reads them, so this one has to be in it too.
 pub fn written_scene(story: Story, name: Str) -> Size? {
   claim if result is some(number) {
@@ -48,7 +54,7 @@ pub fn suspect_flags(story: Story) -> List<SuspectFlag> {
     invariant every suspect in suspects { suspect.flag < number and is_fair(story.flags, suspect) }
 
     if misuse_of(flag) is some(suspicion) {
-      resembles = closest(spellings, number, 2, _ => true)
+      resembles = closest(spellings, number, max_typos_in_a_hint, _ => true)
       suspects.push(SuspectFlag { flag: number, suspicion, resembles })
     } else if flag.initial is none and original_of(story.flags, spellings, number) is some(other) {
       suspects.push(SuspectFlag { flag: number, suspicion: :near_duplicate, resembles: other })
@@ -96,7 +102,8 @@ pub fn missing_scenes(story: Story) -> List<MissingScene> {
   var missing = List<MissingScene>()
   for number, scene in story.scenes {
     if scene.is_written { continue }
-    resembles = closest(spellings, number, 2, other => story.scenes[other].is_written)
+    resembles =
+      closest(spellings, number, max_typos_in_a_hint, other => story.scenes[other].is_written)
     missing.push(MissingScene { scene: number, resembles })
   }
 
@@ -116,7 +123,7 @@ fn mentions(flag: Flag) -> Int { flag.set_on.size + flag.tested_on.size }
 // or else the commoner or the earlier, is the original, unless it's misused. Numbered flags are
 // meant to look alike.
 fn original_of(flags: [Flag], spellings: [Spelling], number: Size) -> Size? {
-  closest(spellings, number, 1, other => {
+  closest(spellings, number, max_typos_to_blame, other => {
     is_established = flags[other].initial is not none
       or (mentions(flags[other]), -other) > (mentions(flags[number]), -number)
     is_established
