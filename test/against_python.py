@@ -5,16 +5,15 @@ This shares nothing with the program, so it also checks what no proof covers: re
 spelling, and printing. Every line of a report is read, and every printed route is followed.
 Stories are played with all of their flags, so it shows that leaving some out changes no finding.
 """
-import os
 import random
 import re
-import subprocess
 import sys
 from collections import Counter, namedtuple
 
 import mattering_model
 import spelling_model
 from drawn_story import START, DrawnMaze, DrawnStory
+from program import proofread
 
 IMPOSSIBLE = ["Unreachable scenes", "Choices that can never be offered", "Endings that can never be reached"]
 UNDECIDED = ["Undecided scenes", "Undecided choices", "Undecided endings"]
@@ -209,24 +208,15 @@ def counted(count, noun):
     return f"{count:,} {noun}{'' if count == 1 else 's'}"
 
 
-def proofread(lines, limit, *options):
-    with open("story.py", "w", encoding="utf-8") as file:
-        file.write("\n".join(lines))
-    command = [os.environ["PROGRAM"], "story.py", f"--limit={limit}", *options]
-    run = subprocess.run(command, capture_output=True, encoding="utf-8")
-    assert run.stderr == "", run.stderr
-    return run
-
-
 def check_that_prose_is_free(story, turns):
     lines, count = story.with_more_prose(), combination_count(turns)
     expected = f"Exploration finished after {counted(count, 'combination')} "
-    assert proofread(lines, count).stdout.startswith(expected), "\n".join(lines)
+    assert proofread(lines, f"--limit={count}").stdout.startswith(expected), "\n".join(lines)
 
 
 def check(story, turns, limit):
     """Returns what the run tried."""
-    run = proofread(story.lines, limit)
+    run = proofread(story.lines, f"--limit={limit}")
     extent, *blocks, summary = run.stdout.split("\n\n")
     warned = [block.split(":")[0] for block in blocks if block.endswith(WARNING)]
     sections = parse_sections(block.removesuffix(WARNING) for block in blocks)

@@ -6,7 +6,8 @@ Each report has to be the one without --to, apart from one section, and each rou
 import random
 import sys
 
-from against_python import draw, explored_turns, follow, parse_sections, proofread, ways_in
+from against_python import draw, explored_turns, follow, parse_sections, ways_in
+from program import proofread
 
 HEADING = "Route asked for"
 
@@ -17,7 +18,7 @@ TIE = "equally short routes that arrive with different flags"
 
 def check(story, turns, limit, scene, plain):
     """Returns what the run tried. `plain` is the run without --to."""
-    run = proofread(story.lines, limit, "--to", scene)
+    run = proofread(story.lines, f"--limit={limit}", "--to", scene)
     *blocks, section, summary = run.stdout.split("\n\n")
     assert ("\n\n".join([*blocks, summary]), run.returncode) == (plain.stdout, plain.returncode)
 
@@ -46,7 +47,7 @@ def main(story_count):
         story, turns, limits = draw(seed)
         rng = random.Random(seed)
         for limit in limits:
-            plain = proofread(story.lines, limit)
+            plain = proofread(story.lines, f"--limit={limit}")
             for scene in rng.sample(list(story.scenes), min(3, len(story.scenes))):
                 try:
                     tried |= check(story, turns, limit, scene, plain)

@@ -1,7 +1,6 @@
 #!/usr/bin/env python3
 """Runs the program on twelve chapters, each with four side scenes that can be seen once."""
-import os
-import subprocess
+from program import proofread
 
 PLACES, CHAPTERS, KIND = ["library", "garden", "kitchen", "tower"], range(1, 13), [1, 4, 7, 10, 12]
 
@@ -59,7 +58,5 @@ Endings that can never be reached:
 3 problems found.
 """
 
-with open("story.py", "w") as file:
-    file.write("\n".join(lines) + "\n")
-run = subprocess.run([os.environ["PROGRAM"], "story.py"], capture_output=True, text=True, timeout=120)
+run = proofread(lines + [""])
 assert (run.returncode, run.stdout) == (1, expected), run.stdout
