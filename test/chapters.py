@@ -22,14 +22,22 @@ for n in CHAPTERS:
     lines += [f"    if saw_garden{n}:", '        say("You remember a garden.")']
 lines += ['    ending("Alone")', "def orphan():", '    ending("Cut")']
 
+
+def choose(scene, label):
+    """Returns a route's line for this choice, which is the first with that label from the top of the scene."""
+    top = lines.index(f"def {scene}():")
+    at = next(at for at in range(top, len(lines)) if f'choice("{label}"' in lines[at])
+    return f'{scene}: choose "{label}" (line {at + 1})'
+
+
 # Both routes are the same up to the last chapter's last choice.
 steps = ["start: jumps to hub1"]
 for n in CHAPTERS:
     steps += [
-        f'hub{n}: choose "Visit the library" (line {28 * n - 23})',
+        choose(f"hub{n}", "Visit the library"),
         f"library{n}: jumps to hub{n}",
-        f'hub{n}: choose "Move on" (line {28 * n - 15})',
-        f'crux{n}: choose "Be kind" (line {28 * n - 1})',
+        choose(f"hub{n}", "Move on"),
+        choose(f"crux{n}", "Be kind"),
     ]
 shared = "\n    ".join(steps[:-1])
 
