@@ -10,6 +10,7 @@ import re
 import sys
 from collections import Counter, namedtuple
 
+import flag_change_model
 import mattering_model
 import spelling_model
 from drawn_story import START, DrawnMaze, DrawnStory
@@ -163,7 +164,7 @@ def expected_sections(story, turns, limit):
     ]
     without_routes = dict(zip(IMPOSSIBLE if explored == turns else UNDECIDED, unseen))
     without_routes |= {MISSING: spelling_model.missing_scenes(story), MISSPELLED: spelling_model.suspect_flags(story)}
-    without_routes[NEVER_MADE] = mattering_model.changes_never_made(story.lines)
+    without_routes[NEVER_MADE] = flag_change_model.never_made(story.lines)
     without_routes[MOST] = [] if explored == turns else most_combinations(story, explored)
     sections |= {heading: dict.fromkeys(entries, []) for heading, entries in without_routes.items()}
     return {heading: entries for heading, entries in sections.items() if entries}

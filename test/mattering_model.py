@@ -1,13 +1,14 @@
-"""A slow model of which flags matter, and which changes are never made, for against_python.py.
-
-It lists every way down a scene, one by one.
-"""
+"""A slow model of which flags matter. It lists every way down a scene, one by one."""
 import ast
 from collections import namedtuple
 
 # `listed` has the target and the changed flags of each choice so far.
 Way = namedtuple("Way", "set listed")
 TOP = Way(frozenset(), frozenset())
+
+
+def written_scenes(lines):
+    return [node for node in ast.parse("\n".join(lines)).body if isinstance(node, ast.FunctionDef)]
 
 
 def called(node):
@@ -24,15 +25,13 @@ def only_picks_prose(branch):
     return not any(isinstance(node, ast.Assign) or called(node) not in [None, "say"] for node in nodes)
 
 
-def run(nodes, ways, tested, exits, reached):
-    """Returns the ways that get to the end of these lines. Notes the flags tested first, each jump and each line."""
+def run(nodes, ways, tested, exits):
+    """Returns the ways that get to the end of these lines. Notes the flags tested first, and each jump."""
     for node in nodes:
-        if ways:
-            reached.add(node)
         if isinstance(node, ast.If):
             if not only_picks_prose(node):
                 tested.update(flag for way in ways for flag in flags_in(node.test) - way.set)
-            ways = run(node.body, ways, tested, exits, reached) | run(node.orelse, ways, tested, exits, reached)
+            ways = run(node.body, ways, tested, exits) | run(node.orelse, ways, tested, exits)
         elif isinstance(node, ast.Assign):
             tested.update(flag for way in ways for flag in flags_in(node.value) - way.set)
             ways = {way._replace(set=way.set | {node.targets[0].id}) for way in ways}
@@ -50,11 +49,10 @@ def run(nodes, ways, tested, exits, reached):
 def flags_that_matter(lines):
     """Returns the flags that matter at each written scene."""
     matter, exits = {}, {}
-    for scene in ast.parse("\n".join(lines)).body:
-        if isinstance(scene, ast.FunctionDef):
-            matter[scene.name], exits[scene.name] = set(), set()
-            for way in run(scene.body, {TOP}, matter[scene.name], exits[scene.name], set()):
-                exits[scene.name].update((target, way.set | changed) for target, changed in way.listed)
+    for scene in written_scenes(lines):
+        matter[scene.name], exits[scene.name] = set(), set()
+        for way in run(scene.body, {TOP}, matter[scene.name], exits[scene.name]):
+            exits[scene.name].update((target, way.set | changed) for target, changed in way.listed)
     while True:
         more = {
             name: flags.union(*(matter.get(to, set()) - changed for to, changed in exits[name]))
@@ -63,16 +61,3 @@ def flags_that_matter(lines):
         if more == matter:
             return matter
         matter = more
-
-
-def changes_never_made(lines):
-    """Returns an entry for each flag change that no way gets to, in written order."""
-    entries = []
-    for scene in ast.parse("\n".join(lines)).body:
-        if isinstance(scene, ast.FunctionDef):
-            reached = set()
-            run(scene.body, {TOP}, set(), set(), reached)
-            changes = [node for node in ast.walk(scene) if isinstance(node, ast.Assign) and node not in reached]
-            changes.sort(key=lambda node: node.lineno)
-            entries += [f"{node.targets[0].id} in {scene.name} (line {node.lineno})" for node in changes]
-    return entries
