@@ -1,13 +1,16 @@
 #!/usr/bin/env python3
-"""Asks for routes in the random stories of against_python.py, which Python plays with all of their flags.
+"""Asks for routes in random stories, which Python plays with all of their flags.
 
 Each report has to be the one without --to, apart from one section, and each route is followed.
 """
 import random
 import sys
 
-from against_python import draw, explored_turns, follow, parse_sections, ways_in
+from draws import draw
+from player import explored_turns, follow
 from program import proofread
+from report_model import ways_in
+from report_text import parse_sections
 
 HEADING = "Route asked for"
 

@@ -1,4 +1,4 @@
-"""Draws random stories for against_python.py, and keeps a note of what's on each line."""
+"""Draws random stories, and keeps a note of what's on each line."""
 from collections import defaultdict
 
 START = "start"
