@@ -12,16 +12,16 @@ from collections import Counter
 from draws import draw, draw_maze
 from player import combination_count, explored_turns, follow
 from program import proofread
-from report_model import expected_sections, problems_in, trapped_positions, ways_in
+from report_model import best_routes, expected_sections, problems_in, trapped_positions
 from report_text import FATES, HEADINGS, NEVER_MADE, WARNING, counted, parse_sections
 
 # Kinds of route into an endless loop that the stories have to try.
-LONG_WAY_IN = "a way in that's longer than a route through the trap"
-LONG_WAY_IN_AT_LIMIT = "such a way in, at the limit"
-OTHER_FLAGS = "a way in that ends with other flags than the scene's nearest trap"
+LONG_ROUTE = "a route in that's longer than a route through the trap"
+LONG_ROUTE_AT_LIMIT = "such a route in, at the limit"
+OTHER_FLAGS = "a route in that ends with other flags than the scene's nearest trap"
 TRAPPED_EARLIER = "a route that's really trapped before its last move"
 
-# Ways to leave out flags that the stories have to try.
+# Savings from leaving out flags that the stories have to try.
 FEWER = "fewer combinations than positions"
 FEWER_AT_LIMIT = "a limit that takes in more positions than combinations"
 
@@ -57,12 +57,12 @@ def check(story, turns, limit):
             (*before, end), places = follow(turns, route, FATES[heading])
             if heading == "Endless loops":
                 assert end in expected[heading][entry] and trapped.isdisjoint(before), entry
-                assert places == ways_in(turns, trapped)[end[0]], entry
+                assert places == best_routes(turns, trapped)[end[0]], entry
                 if not really_trapped.isdisjoint(before):
                     assert warned, f"{entry} is blamed on the wrong move, with no warning"
                     tried.add(TRAPPED_EARLIER)
                 if len(before) > turns[end].distance:
-                    tried.add(LONG_WAY_IN if count <= limit else LONG_WAY_IN_AT_LIMIT)
+                    tried.add(LONG_ROUTE if count <= limit else LONG_ROUTE_AT_LIMIT)
                 if end != expected[heading][entry][0]:
                     tried.add(OTHER_FLAGS)
             else:
@@ -102,7 +102,7 @@ def main(story_count):
     wanted = [*HEADINGS, *misuses]
     wanted += [f"{complaint}, and looks like" for complaint in [*misuses, "is both set and tested"]]
     wanted += [f"exit code {code}" for code in [0, 1, 3]]
-    wanted += [LONG_WAY_IN, LONG_WAY_IN_AT_LIMIT, OTHER_FLAGS, TRAPPED_EARLIER, FEWER, FEWER_AT_LIMIT]
+    wanted += [LONG_ROUTE, LONG_ROUTE_AT_LIMIT, OTHER_FLAGS, TRAPPED_EARLIER, FEWER, FEWER_AT_LIMIT]
     assert set(tried) == set(wanted), f"the stories didn't try every kind of finding: {set(tried) ^ set(wanted)}"
 
 

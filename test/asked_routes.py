@@ -9,7 +9,7 @@ import sys
 from draws import draw
 from player import explored_turns, follow
 from program import proofread
-from report_model import ways_in
+from report_model import best_routes
 from report_text import parse_sections
 
 HEADING = "Route asked for"
@@ -35,9 +35,9 @@ def check(story, turns, limit, scene, plain):
     positions, places = follow(turns, route, "you are here")
     assert printed_entry == entry and positions[-1][0] == scene, section
 
-    # The best way into all of the arrivals, even those beyond the limit, is the best route to the scene.
+    # The route has to be the best to any arrival at the scene, even one beyond the limit.
     arrivals = {position for position in turns if position[0] == scene}
-    assert places == ways_in(turns, arrivals)[scene], section
+    assert places == best_routes(turns, arrivals)[scene], section
     tried = {ROUTE if explored == turns else ROUTE_AT_LIMIT}
     if sum(turns[position].distance == len(places) for position in arrivals) > 1:
         tried.add(TIE)

@@ -3,7 +3,7 @@ import random
 
 from drawn_story import DrawnMaze, DrawnStory
 from player import combination_count, play_everything
-from report_model import expected_sections, problems_in, trapped_positions, ways_in
+from report_model import best_routes, entrances, expected_sections, problems_in, trapped_positions
 
 
 def draw(seed):
@@ -21,7 +21,7 @@ def draw(seed):
 
 
 def draw_maze(seed):
-    """Few stories have a loop with two ways in. So this draws until the way in isn't the nearest route to some trap."""
+    """Few stories have a loop with two entrances. So this draws until one is nearer by a route through the trap."""
     rng = random.Random(seed)
     while True:
         story = DrawnMaze(rng)
@@ -29,6 +29,6 @@ def draw_maze(seed):
         count = combination_count(turns)
         limit = rng.randint(1, count) if seed % 2 else count
         trapped = trapped_positions(turns, limit)
-        for ends in expected_sections(story, turns, limit).get("Endless loops", {}).values():
-            if len(ways_in(turns, trapped)[ends[0][0]]) > turns[ends[0]].distance:
+        for scene, ends in entrances(turns, limit).items():
+            if len(best_routes(turns, trapped)[scene]) > turns[ends[0]].distance:
                 return story, turns, [limit]

@@ -14,13 +14,27 @@ def trapped_positions(turns, limit):
     return explored - can_leave
 
 
-def ways_in(turns, trapped):
-    """Returns each scene's best route that's trapped only at its last move, as the place of each move in its menu."""
+def entrances(turns, limit):
+    """Returns the positions where a reader becomes trapped, by scene, nearest first."""
+    explored, trapped = explored_turns(turns, limit), trapped_positions(turns, limit)
+    entered = {next(iter(turns))} | {to for position in explored.keys() - trapped for _, to in turns[position].moves}
+    by_scene = {}
+    for position in explored:
+        if position in entered and position in trapped:
+            by_scene.setdefault(position[0], []).append(position)
+    return by_scene
+
+
+def best_routes(turns, goals):
+    """Returns, by scene, the best route that ends at one of these positions and passes none of them.
+
+    A route is the place of each move in its menu. The best is the shortest, and then the one with the earlier choices.
+    """
     best, seen, routes = {}, set(), [([], next(iter(turns)))]
     while routes:
         longer = []
         for route, position in sorted(routes):
-            if position in trapped:
+            if position in goals:
                 best.setdefault(position[0], route)
             elif position not in seen:
                 seen.add(position)
@@ -50,17 +64,13 @@ def expected_sections(story, turns, limit):
     def text_entry(texts, line):
         return f"{quoted(texts[line][0])} in {texts[line][1]} (line {line})"
 
-    trapped = trapped_positions(turns, limit)
-    entered = {next(iter(turns))} | {to for position in explored.keys() - trapped for _, to in turns[position].moves}
-
     sections = {heading: {} for heading in FATES}
     for position, turn in explored.items():
         if turn.ending:
             sections["Endings found"].setdefault(text_entry(story.endings, turn.ending), []).append(position)
         elif not turn.moves and position[0] in story.scenes:
             sections["Dead ends"].setdefault(scene_entry(position[0]), []).append(position)
-        elif position in entered and position in trapped:
-            sections["Endless loops"].setdefault(scene_entry(position[0]), []).append(position)
+    sections["Endless loops"] = {scene_entry(scene): ends for scene, ends in entrances(turns, limit).items()}
 
     offered = {line for turn in explored.values() for line in turn.choices}
     ended = {turn.ending for turn in explored.values()}

@@ -1,4 +1,4 @@
-"""What NOTES.md says about missing scenes and misspelled flags, worked out the slow way."""
+"""What README.md and NOTES.md say about missing scenes and misspelled flags, worked out the slow way."""
 from functools import cache
 
 
@@ -10,10 +10,10 @@ def plain(name):
 def typos(a, b):
     if not a or not b:
         return len(a + b)
-    ways = [typos(a[1:], b) + 1, typos(a, b[1:]) + 1, typos(a[1:], b[1:]) + (a[0] != b[0])]
+    counts = [typos(a[1:], b) + 1, typos(a, b[1:]) + 1, typos(a[1:], b[1:]) + (a[0] != b[0])]
     if len(a) > 1 and a[:2] == b[:2][::-1]:
-        ways.append(typos(a[2:], b[2:]) + 1)
-    return min(ways)
+        counts.append(typos(a[2:], b[2:]) + 1)
+    return min(counts)
 
 
 def likeness(name, candidates, max_typos=2):
