@@ -7,13 +7,12 @@ Stories are played with all of their flags, so it shows that leaving some out ch
 """
 import re
 import sys
-from collections import Counter
 
 from draws import draw, draw_maze
 from player import combination_count, explored_turns, follow
 from program import proofread
-from report_model import best_routes, expected_sections, problems_in, trapped_positions
-from report_text import FATES, HEADINGS, NEVER_MADE, WARNING, counted, parse_sections
+from report_model import best_routes, entrances, expected_sections, problems_in, trapped_positions
+from report_text import FATES, HEADINGS, LOOPS, NEVER_MADE, counted, parse_report
 
 # Kinds of route into an endless loop that the stories have to try.
 LONG_ROUTE = "a route in that's longer than a route through the trap"
@@ -32,69 +31,86 @@ def check_that_prose_is_free(story, turns):
     assert proofread(lines, f"--limit={count}").stdout.startswith(expected), "\n".join(lines)
 
 
-def check(story, turns, limit):
-    """Returns what the run tried."""
-    run = proofread(story.lines, f"--limit={limit}")
-    extent, *blocks, summary = run.stdout.split("\n\n")
-    warned = [block.split(":")[0] for block in blocks if block.endswith(WARNING)]
-    sections = parse_sections(block.removesuffix(WARNING) for block in blocks)
-    expected = expected_sections(story, turns, limit)
-    trapped, tried = trapped_positions(turns, limit), set()
-    count = combination_count(turns)
-    really_trapped = trapped_positions(turns, count)
-    if len(explored_turns(turns, limit)) > min(count, limit):
-        tried.add(FEWER if count <= limit else FEWER_AT_LIMIT)
-
+def check_entries(sections, expected):
     assert sections.keys() == expected.keys(), (list(sections), list(expected))
     assert list(sections) == sorted(sections, key=HEADINGS.index)
     assert list(sections.get(NEVER_MADE, [])) == list(expected.get(NEVER_MADE, []))
     for heading, entries in sections.items():
         assert entries.keys() == expected[heading].keys(), (heading, entries.keys() ^ expected[heading].keys())
-        for entry, route in entries.items():
-            if heading not in FATES:
-                assert route == []
-                continue
-            (*before, end), places = follow(turns, route, FATES[heading])
-            if heading == "Endless loops":
-                assert end in expected[heading][entry] and trapped.isdisjoint(before), entry
-                assert places == best_routes(turns, trapped)[end[0]], entry
-                if not really_trapped.isdisjoint(before):
-                    assert warned, f"{entry} is blamed on the wrong move, with no warning"
-                    tried.add(TRAPPED_EARLIER)
-                if len(before) > turns[end].distance:
-                    tried.add(LONG_ROUTE if count <= limit else LONG_ROUTE_AT_LIMIT)
-                if end != expected[heading][entry][0]:
-                    tried.add(OTHER_FLAGS)
-            else:
-                assert end == expected[heading][entry][0] and len(before) == turns[end].distance, entry
+        assert heading in FATES or not any(entries.values()), f"{heading} has a route"
 
-    assert warned == (["Endless loops"] if count > limit and "Endless loops" in expected else []), warned
-    problems = problems_in(expected)
+
+def check_routes_to_ends(report, expected, turns):
+    for heading in ["Endings found", "Dead ends"]:
+        for entry, route in report.sections.get(heading, {}).items():
+            (*before, end), _ = follow(turns, route, FATES[heading])
+            assert end == expected[heading][entry][0] and len(before) == turns[end].distance, entry
+
+
+def check_loops(report, expected, turns, limit):
+    count = combination_count(turns)
+    trapped, really_trapped = trapped_positions(turns, limit), trapped_positions(turns, count)
+    for entry, route in report.sections.get(LOOPS, {}).items():
+        (*before, end), places = follow(turns, route, FATES[LOOPS])
+        assert end in expected[LOOPS][entry] and trapped.isdisjoint(before), entry
+        assert places == best_routes(turns, trapped)[end[0]], entry
+        if not really_trapped.isdisjoint(before):
+            assert report.warned, f"{entry} is blamed on the wrong move, with no warning"
+    assert report.warned == ([LOOPS] if count > limit and LOOPS in expected else []), report.warned
+
+
+def check_totals(report, exit_code, problems, count, limit):
     total = counted(len(problems), "problem") if problems else "No problems"
     if count <= limit:
-        assert extent == f"Exploration finished after {counted(count, 'combination')} of scene and flags."
-        assert summary == f"{total} found.\n"
-        assert run.returncode == (1 if problems else 0)
+        extent = f"finished after {counted(count, 'combination')}"
+        assert report.summary == f"{total} found.\n"
+        assert exit_code == (1 if problems else 0)
     else:
-        assert extent == f"Exploration stopped at the limit of {counted(limit, 'combination')} of scene and flags."
-        assert summary == f"{total} found so far. Raise --limit to explore the rest.\n"
-        assert run.returncode == (1 if problems else 3)
+        extent = f"stopped at the limit of {counted(limit, 'combination')}"
+        assert report.summary == f"{total} found so far. Raise --limit to explore the rest.\n"
+        assert exit_code == (1 if problems else 3)
+    assert report.extent == f"Exploration {extent} of scene and flags."
 
+
+def check(run, story, turns, limit):
+    report, expected = parse_report(run.stdout), expected_sections(story, turns, limit)
+    check_entries(report.sections, expected)
+    check_routes_to_ends(report, expected, turns)
+    check_loops(report, expected, turns, limit)
+    check_totals(report, run.returncode, problems_in(expected), combination_count(turns), limit)
+
+
+def kinds_tried(run, turns, limit):
+    """Returns the kinds of finding that a run tried, once it has passed the check."""
+    sections, count = parse_report(run.stdout).sections, combination_count(turns)
     complaints = re.findall(r"\) (is [a-z ]+(?:, and looks like)?)", run.stdout)
-    return {*tried, *sections, *complaints, f"exit code {run.returncode}"}
+    tried = {*sections, *complaints, f"exit code {run.returncode}"}
+    if len(explored_turns(turns, limit)) > min(count, limit):
+        tried.add(FEWER if count <= limit else FEWER_AT_LIMIT)
+    for route in sections.get(LOOPS, {}).values():
+        (*before, end), _ = follow(turns, route, FATES[LOOPS])
+        if not trapped_positions(turns, count).isdisjoint(before):
+            tried.add(TRAPPED_EARLIER)
+        if len(before) > turns[end].distance:
+            tried.add(LONG_ROUTE if count <= limit else LONG_ROUTE_AT_LIMIT)
+        if end != entrances(turns, limit)[end[0]][0]:
+            tried.add(OTHER_FLAGS)
+    return tried
 
 
 def main(story_count):
-    tried = Counter()
+    tried = set()
     draws = [(draw, seed) for seed in range(story_count)] + [(draw_maze, seed) for seed in range(story_count // 4)]
     for draw_one, seed in draws:
         story, turns, limits = draw_one(seed)
         for limit in limits:
             try:
-                tried.update(check(story, turns, limit))
+                run = proofread(story.lines, f"--limit={limit}")
+                check(run, story, turns, limit)
             except Exception:
                 print(f"{draw_one.__name__}, seed {seed}, limit {limit}:", *story.lines, sep="\n")
                 raise
+            tried |= kinds_tried(run, turns, limit)
         if seed % 2:
             check_that_prose_is_free(story, turns)
 
@@ -103,7 +119,7 @@ def main(story_count):
     wanted += [f"{complaint}, and looks like" for complaint in [*misuses, "is both set and tested"]]
     wanted += [f"exit code {code}" for code in [0, 1, 3]]
     wanted += [LONG_ROUTE, LONG_ROUTE_AT_LIMIT, OTHER_FLAGS, TRAPPED_EARLIER, FEWER, FEWER_AT_LIMIT]
-    assert set(tried) == set(wanted), f"the stories didn't try every kind of finding: {set(tried) ^ set(wanted)}"
+    assert tried == set(wanted), f"the stories didn't try every kind of finding: {tried ^ set(wanted)}"
 
 
 main(int(sys.argv[1]) if len(sys.argv) > 1 else 160)

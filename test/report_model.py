@@ -3,7 +3,7 @@ import flag_change_model
 import mattering_model
 import spelling_model
 from player import explored_turns
-from report_text import FATES, IMPOSSIBLE, MISSING, MISSPELLED, MOST, NEVER_MADE, UNDECIDED, quoted
+from report_text import FATES, IMPOSSIBLE, LOOPS, MISSING, MISSPELLED, MOST, NEVER_MADE, UNDECIDED, quoted
 
 
 def trapped_positions(turns, limit):
@@ -70,7 +70,7 @@ def expected_sections(story, turns, limit):
             sections["Endings found"].setdefault(text_entry(story.endings, turn.ending), []).append(position)
         elif not turn.moves and position[0] in story.scenes:
             sections["Dead ends"].setdefault(scene_entry(position[0]), []).append(position)
-    sections["Endless loops"] = {scene_entry(scene): ends for scene, ends in entrances(turns, limit).items()}
+    sections[LOOPS] = {scene_entry(scene): ends for scene, ends in entrances(turns, limit).items()}
 
     offered = {line for turn in explored.values() for line in turn.choices}
     ended = {turn.ending for turn in explored.values()}
