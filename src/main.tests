@@ -1,10 +1,18 @@
 // These tests run the real main, and the real Python, on a simulated machine.
 import server/scenarios { CommandResult, run_command }
 
-fn expect_run(source: Str, arguments: Str, expected: CommandResult) {
+// Runs the command in a folder that holds this source as story.py.
+fn run_on(source: Str, arguments: Str) -> CommandResult {
+  var result: CommandResult? = none
   scenarios.run(main, autostart: false, files: [("story.py", source)], () => {
-    expect run_command(arguments) == expected
+    result = run_command(arguments)
   })
+
+  result else panic("the command wasn't run")
+}
+
+fn expect_run(source: Str, arguments: Str, expected: CommandResult) {
+  expect run_on(source, arguments) == expected
 }
 
 const lighthouse: [u8] = embed "../examples/lighthouse.py"
@@ -131,11 +139,9 @@ test "three dots are refused as an argument, and outside the scenes" with scenar
         ending("Home")
     """
   (source, line) = each((as_argument, 3), ("def start():\n    ending(\"Home\")\n\n...\n", 4))
-  scenarios.run(main, autostart: false, files: [("story.py", source)], () => {
-    result = run_command("story.py")
-    expect result.exit_code == 2 and result.stdout == ""
-    expect result.stderr.starts_with("story.py:{line}: ")
-  })
+  result = run_on(source, "story.py")
+  expect result.exit_code == 2 and result.stdout == ""
+  expect result.stderr.starts_with("story.py:{line}: ")
 }
 
 test "any one problem is enough for exit code 1" with scenarios {
@@ -151,12 +157,10 @@ test "any one problem is enough for exit code 1" with scenarios {
     ("Flags that look misspelled", "def start():\n  lit = True\n  ending('')"),
   )
 
-  scenarios.run(main, autostart: false, files: [("story.py", source)], () => {
-    result = run_command("story.py")
-    expect result.exit_code == 1
-    expect result.stdout.contains("\n{heading}:\n")
-      and result.stdout.ends_with("\n1 problem found.\n")
-  })
+  result = run_on(source, "story.py")
+  expect result.exit_code == 1
+  expect result.stdout.contains("\n{heading}:\n")
+    and result.stdout.ends_with("\n1 problem found.\n")
 }
 
 test "a problem that's found before the limit gives exit code 1, and not 3" with scenarios {
@@ -360,28 +364,29 @@ test "a reader who's trapped from the beginning has no moves to make" with scena
   expect_run(source, "story.py", CommandResult { exit_code: 1, stdout })
 }
 
+const house_and_town = """
+  def start():
+      if not saw_attic:
+          choice("Visit the attic", start, saw_attic=True)
+      if not saw_cellar:
+          choice("Visit the cellar", start, saw_cellar=True)
+      choice("Leave the house", town)
+
+  def town():
+      if not saw_inn:
+          choice("Visit the inn", town, saw_inn=True)
+      if saw_attic:
+          choice("Sell the painting", rich)
+      choice("Go home", home)
+
+  def rich():
+      ending("Rich")
+
+  def home():
+      ending("Home")
+  """
+
 test "the limit counts only the flags that still matter" with scenarios {
-  source = """
-    def start():
-        if not saw_attic:
-            choice("Visit the attic", start, saw_attic=True)
-        if not saw_cellar:
-            choice("Visit the cellar", start, saw_cellar=True)
-        choice("Leave the house", town)
-
-    def town():
-        if not saw_inn:
-            choice("Visit the inn", town, saw_inn=True)
-        if saw_attic:
-            choice("Sell the painting", rich)
-        choice("Go home", home)
-
-    def rich():
-        ending("Rich")
-
-    def home():
-        ending("Home")
-    """
   stdout = """
     Exploration finished after 10 combinations of scene and flags.
 
@@ -399,7 +404,7 @@ test "the limit counts only the flags that still matter" with scenarios {
     No problems found.
 
     """
-  expect_run(source, "--limit 10 story.py", CommandResult { stdout })
+  expect_run(house_and_town, "--limit 10 story.py", CommandResult { stdout })
 }
 
 test "a flag that only picks prose doesn't count, but is still arrived with and spelled"
@@ -652,27 +657,6 @@ test "of scenes with equally many combinations, the first written is named" with
 }
 
 test "no scene is named if none has more than one combination" with scenarios {
-  source = """
-    def start():
-        if not saw_attic:
-            choice("Visit the attic", start, saw_attic=True)
-        if not saw_cellar:
-            choice("Visit the cellar", start, saw_cellar=True)
-        choice("Leave the house", town)
-
-    def town():
-        if not saw_inn:
-            choice("Visit the inn", town, saw_inn=True)
-        if saw_attic:
-            choice("Sell the painting", rich)
-        choice("Go home", home)
-
-    def rich():
-        ending("Rich")
-
-    def home():
-        ending("Home")
-    """
   stdout = """
     Exploration stopped at the limit of 1 combination of scene and flags.
 
@@ -693,7 +677,7 @@ test "no scene is named if none has more than one combination" with scenarios {
     No problems found so far. Raise --limit to explore the rest.
 
     """
-  expect_run(source, "--limit 1 story.py", CommandResult { exit_code: 3, stdout })
+  expect_run(house_and_town, "--limit 1 story.py", CommandResult { exit_code: 3, stdout })
 }
 
 const muddy_hall = """
@@ -725,18 +709,22 @@ const muddy_hall = """
       ending("Asleep")
   """
 
+const muddy_hall_findings = """
+  Exploration finished after 7 combinations of scene and flags.
+
+  Endings found:
+    "Asleep" in bedroom (line 26)
+      start: choose "Search the shed" (line 5)
+      shed: jumps to start
+      start: choose "Try the door" (line 6)
+      door: choose "Unlock it" (line 15)
+      hall: choose "Go to bed" (line 23)
+      bedroom: the end
+  """
+
 test "the route asked for ends with every flag that's true on arrival" with scenarios {
   stdout = """
-    Exploration finished after 7 combinations of scene and flags.
-
-    Endings found:
-      "Asleep" in bedroom (line 26)
-        start: choose "Search the shed" (line 5)
-        shed: jumps to start
-        start: choose "Try the door" (line 6)
-        door: choose "Unlock it" (line 15)
-        hall: choose "Go to bed" (line 23)
-        bedroom: the end
+    {muddy_hall_findings}
 
     Route asked for:
       hall (line 18)
@@ -754,16 +742,7 @@ test "the route asked for ends with every flag that's true on arrival" with scen
 
 test "the route to the start has no moves" with scenarios {
   stdout = """
-    Exploration finished after 7 combinations of scene and flags.
-
-    Endings found:
-      "Asleep" in bedroom (line 26)
-        start: choose "Search the shed" (line 5)
-        shed: jumps to start
-        start: choose "Try the door" (line 6)
-        door: choose "Unlock it" (line 15)
-        hall: choose "Go to bed" (line 23)
-        bedroom: the end
+    {muddy_hall_findings}
 
     Route asked for:
       start (line 3)
@@ -969,18 +948,14 @@ test "at the limit, a scene that's asked for has a route if it was seen, or else
 }
 
 test "a limit below 1 is refused" with scenarios {
-  scenarios.run(main, autostart: false, files: [("story.py", two_scenes)], () => {
-    result = run_command("story.py --limit 0")
-    expect result.exit_code == 2 and result.stderr.contains("has to be at least 1")
-  })
+  result = run_on(two_scenes, "story.py --limit 0")
+  expect result.exit_code == 2 and result.stderr.contains("has to be at least 1")
 }
 
 test "--help prints the usage" with scenarios {
-  scenarios.run(main, autostart: false, () => {
-    result = run_command("--help")
-    expect result.exit_code == 0 and result.stdout.starts_with("usage: proofread")
-    expect result.stdout.contains("--to SCENE")
-  })
+  result = run_on("", "--help")
+  expect result.exit_code == 0 and result.stdout.starts_with("usage: proofread")
+  expect result.stdout.contains("--to SCENE")
 }
 
 test "each mistake is reported with its file and line" with scenarios {
