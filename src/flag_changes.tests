@@ -1,8 +1,8 @@
-import ./reader { Reader }
+import ./helpers { one_scene_story }
 
 // Names the flag of each change that's never made, in a scene with these lines.
 fn never_made_in(lines: [Str]) -> List<Text> {
-  story = Reader.read("def start():\n  {lines.join("\n  ")}")
+  story = one_scene_story(lines)
   never_made(story).map(number => story.flags[story.flag_changes[number].flag].name)
 }
 

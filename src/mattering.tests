@@ -1,3 +1,4 @@
+import ./helpers { scene_with_flags }
 import ./reader { Reader }
 
 // Describes each scene, with the flags that matter there.
@@ -5,12 +6,7 @@ fn flags_that_matter(source: Str) -> List<Text> {
   story = Reader.read(source)
   var described = List<Text>()
   for scene, flags in Mattering.of(story).by_scene {
-    var words: List<Text> = [story.scenes[scene].name]
-    for number, flag in story.flags {
-      if flags.get(number) { words.push(flag.name) }
-    }
-
-    described.push(words.join(" "))
+    described.push(scene_with_flags(story, scene, flags))
   }
 
   described

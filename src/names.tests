@@ -1,7 +1,8 @@
+import ./helpers { one_scene_story }
 import ./reader { Reader }
 
 fn suspects(top: Str, lines: [Str]) -> List<Text> {
-  story = Reader.read("{top}\ndef start():\n  {lines.join("\n  ")}")
+  story = one_scene_story(lines, top)
   suspect_flags(story).map(suspect => {
     other = if suspect.resembles is some(number) { story.flags[number].name } else { "nothing" }
     "{story.flags[suspect.flag].name} {suspect.suspicion.name} like {other}"

@@ -1,16 +1,11 @@
+import ./helpers { scene_with_flags }
 import ./reader { Reader }
 
 // Describes each move from the first scene, with the flags that are true afterward.
 fn first_moves(source: Str) -> List<Text> {
   story = Reader.read(source)
-  moves_from(story, opening(story)).map(move => {
-    var words: List<Text> = [story.scenes[move.to.scene].name]
-    for number, flag in story.flags {
-      if move.to.flags.get(number) { words.push(flag.name) }
-    }
-
-    words.join(" ")
-  })
+  moves_from(story, opening(story))
+    .map(move => scene_with_flags(story, move.to.scene, move.to.flags))
 }
 
 test "only the first arm whose condition is met runs" {

@@ -1,21 +1,17 @@
-import ./reader { Reader }
+import ./helpers { one_scene_story, true_flag_names }
 
 // Describes each way down a scene with these lines, with the flags that it has always set.
 fn ways_in_words(lines: [Str]) -> List<Text> {
-  story = Reader.read("def start():\n  {lines.join("\n  ")}")
+  story = one_scene_story(lines)
   ways_down(story.scenes[0].steps, Flags.all_false(story.flags.size)).map(way => {
-    var words: Text = match way.goal {
+    goal: Text = match way.goal {
       :test(flag) => "test {story.flags[flag].name}"
       :jump(scene) => "jump {story.scenes[scene].name}"
       :offer(choice) => "offer {story.choices[choice].label}"
       :bottom => "bottom"
     }
 
-    for number, flag in story.flags {
-      if way.set.get(number) { words.add(" +{flag.name}") }
-    }
-
-    words
+    goal + true_flag_names(story, way.set).map(name => " +{name}").join("")
   })
 }
 
