@@ -1,8 +1,12 @@
-// These tests run the real main, and the real Python, on a simulated machine.
+// These tests run the real main, and the real Python, on a simulated machine. Those in end_to_end/
+// do too, with a file for each subject.
 import server/scenarios { CommandResult, run_command }
+import ./end_to_end/stories {
+  cellar_and_no_attic, haunted_hall, house_and_town, muddy_hall, two_scenes,
+}
 
 // Runs the command in a folder that holds this source as story.py.
-fn run_on(source: Str, arguments: Str) -> CommandResult {
+pub fn run_on(source: Str, arguments: Str) -> CommandResult {
   var result: CommandResult? = none
   scenarios.run(main, autostart: false, files: [("story.py", source)], () => {
     result = run_command(arguments)
@@ -11,7 +15,7 @@ fn run_on(source: Str, arguments: Str) -> CommandResult {
   result else panic("the command wasn't run")
 }
 
-fn expect_run(source: Str, arguments: Str, expected: CommandResult) {
+pub fn expect_run(source: Str, arguments: Str, expected: CommandResult) {
   expect run_on(source, arguments) == expected
 }
 
@@ -22,8 +26,6 @@ test "the example's faults are reported" with scenarios {
   expected = CommandResult { exit_code: 1, stdout: lighthouse_report.utf8_lossy() }
   expect_run(lighthouse.utf8_lossy(), "story.py", expected)
 }
-
-const two_scenes = "def start(): choice('Go\\non', home)\ndef home(): ending('Home')"
 
 test "a sound story passes, even at exactly the limit" with scenarios {
   stdout = """
@@ -364,28 +366,6 @@ test "a reader who's trapped from the beginning has no moves to make" with scena
   expect_run(source, "story.py", CommandResult { exit_code: 1, stdout })
 }
 
-const house_and_town = """
-  def start():
-      if not saw_attic:
-          choice("Visit the attic", start, saw_attic=True)
-      if not saw_cellar:
-          choice("Visit the cellar", start, saw_cellar=True)
-      choice("Leave the house", town)
-
-  def town():
-      if not saw_inn:
-          choice("Visit the inn", town, saw_inn=True)
-      if saw_attic:
-          choice("Sell the painting", rich)
-      choice("Go home", home)
-
-  def rich():
-      ending("Rich")
-
-  def home():
-      ending("Home")
-  """
-
 test "the limit counts only the flags that still matter" with scenarios {
   stdout = """
     Exploration finished after 10 combinations of scene and flags.
@@ -471,28 +451,6 @@ test "a flag that only picks prose doesn't count, but is still arrived with and 
     """
   expect_run(source, "story.py", CommandResult { exit_code: 1, stdout })
 }
-
-const haunted_hall = """
-  def start():
-      choice("Light the lamp", hall, lit=True)
-      choice("Take the rope", hall, has_rope=True)
-      choice("Ring the bell", hall, rang=True)
-      choice("Walk in", hall)
-
-  def hall():
-      choice("Go down", cellar, has_rope=False)
-      lit = False
-      if haunted:
-          rang = False
-
-  def cellar():
-      heard = rang
-      if lit or has_rope:
-          say("You could get out.")
-      elif heard:
-          ending("Rescued")
-      ending("Lost")
-  """
 
 test "a flag that's set before it's tested doesn't count" with scenarios {
   stdout = """
@@ -680,35 +638,6 @@ test "no scene is named if none has more than one combination" with scenarios {
   expect_run(house_and_town, "--limit 1 story.py", CommandResult { exit_code: 3, stdout })
 }
 
-const muddy_hall = """
-  is_night = True
-
-  def start():
-      if not has_key:
-          choice("Search the shed", shed)
-      choice("Try the door", door)
-
-  def shed():
-      has_key = True
-      is_muddy = True
-      goto(start)
-
-  def door():
-      if has_key:
-          choice("Unlock it", hall)
-      choice("Go back", start)
-
-  def hall():
-      if is_muddy and is_night:
-          say("You leave dark prints on the floor.")
-      is_night = False
-      is_muddy = False
-      choice("Go to bed", bedroom)
-
-  def bedroom():
-      ending("Asleep")
-  """
-
 const muddy_hall_findings = """
   Exploration finished after 7 combinations of scene and flags.
 
@@ -878,14 +807,6 @@ test "the route asked for can go on inside an endless loop" with scenarios {
     """
   expect_run(source, "--to reeds story.py", CommandResult { exit_code: 1, stdout })
 }
-
-const cellar_and_no_attic = """
-  def start():
-      choice("Go down", cellar)
-      choice("Go up", attic)
-
-  def cellar(): ...
-  """
 
 test "the route asked for can lead to a dead end" with scenarios {
   stdout = """
