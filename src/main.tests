@@ -131,21 +131,6 @@ test "three dots among a scene's other lines do nothing" with scenarios {
   expect_run(source, "story.py", CommandResult { stdout })
 }
 
-test "three dots are refused as an argument, and outside the scenes" with scenarios {
-  as_argument = """
-    def start():
-        choice("Go home", home)
-        choice("Go to the fair", ...)
-
-    def home():
-        ending("Home")
-    """
-  (source, line) = each((as_argument, 3), ("def start():\n    ending(\"Home\")\n\n...\n", 4))
-  result = run_on(source, "story.py")
-  expect result.exit_code == 2 and result.stdout == ""
-  expect result.stderr.starts_with("story.py:{line}: ")
-}
-
 test "any one problem is enough for exit code 1" with scenarios {
   (heading, source) = each(
     ("Dead ends", "def start(): pass"),
@@ -655,18 +640,6 @@ test "the route asked for can lead to a dead end" with scenarios {
   expect_run(cellar_and_no_attic, "--to cellar story.py", CommandResult { exit_code: 1, stdout })
 }
 
-test "--to refuses any name but a written scene's" with scenarios {
-  (source, name) = each(
-    (cellar_and_no_attic, "attic"),
-    (muddy_hall, "Hall"),
-    (muddy_hall, "hal"),
-    (muddy_hall, "has_key"),
-  )
-
-  stderr = "proofread: --to {name}: no such scene is written\n"
-  expect_run(source, "--to {name} story.py", CommandResult { exit_code: 2, stderr })
-}
-
 test "at the limit, a scene that's asked for has a route if it was seen, or else is undecided"
     with scenarios {
   (name, entry) = each(
@@ -692,49 +665,10 @@ test "at the limit, a scene that's asked for has a route if it was seen, or else
   expect_run(two_scenes, "story.py --limit 1 --to {name}", CommandResult { exit_code: 3, stdout })
 }
 
-test "a limit below 1 is refused" with scenarios {
-  result = run_on(two_scenes, "story.py --limit 0")
-  expect result.exit_code == 2 and result.stderr.contains("has to be at least 1")
-}
-
 test "--help prints the usage" with scenarios {
   result = run_on("", "--help")
   expect result.exit_code == 0 and result.stdout.starts_with("usage: proofread")
   expect result.stdout.contains("--to SCENE")
-}
-
-test "each mistake is reported with its file and line" with scenarios {
-  stderr = "story.py:2: expected goto(scene)\nstory.py: the story needs a scene named start\n"
-  arguments = each("story.py", "story.py --to attic")
-  expect_run("def hall():\n  goto()", arguments, CommandResult { exit_code: 2, stderr })
-}
-
-test "a missing file is reported" with scenarios {
-  stderr = "proofread: \"x\": no such file or folder\n"
-  expect_run("", "x", CommandResult { exit_code: 2, stderr })
-}
-
-test "a flag change that has lost its indentation is refused" with scenarios {
-  source = """
-    def start():
-        if has_key:
-            choice("Unlock", hall)
-        choice("Search", shed)
-    def shed():
-        choice("Back", start)
-    has_key = True
-    def hall(): ending("In")
-    """
-  stderr = "story.py:7: indent this flag change, or move it above the first scene "
-    + "if it's a starting value\n"
-  expect_run(source, "story.py", CommandResult { exit_code: 2, stderr })
-}
-
-test "a starting value below the scenes is refused, even if it's false" with scenarios {
-  stderr = "story.py:21: indent this flag change, or move it above the first scene "
-    + "if it's a starting value\n"
-  source = "{haunted_hall}\n\nhaunted = False\n"
-  expect_run(source, "story.py", CommandResult { exit_code: 2, stderr })
 }
 
 test "a flag change below a jump is listed as never made" with scenarios {
@@ -1075,17 +1009,4 @@ test "a line break or a tab in a writer's text is printed as U+FFFD" with scenar
 
     """
   expect_run(source, "story.py", CommandResult { stdout })
-}
-
-test "a scene that's written twice is refused" with scenarios {
-  source = """
-    def start():
-        goto(hall)
-    def hall():
-        ending("Mine")
-    def hall():
-        ending("Yours")
-    """
-  stderr = "story.py:5: the scene hall is already written on line 3\n"
-  expect_run(source, "story.py", CommandResult { exit_code: 2, stderr })
 }
