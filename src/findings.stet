@@ -92,14 +92,17 @@ spec fn lists_the_seen(survey: Survey, found: Findings) -> Bool {
     if survey.was_seen(:end(ending)) { is_listed(found.endings, ending) }
   })
     and every number, scene in story.scenes {
-      if scene.is_written and survey.was_seen(:stuck(number)) { is_listed(found.dead_ends, number) }
+      if scene.written_on is not none and survey.was_seen(:stuck(number)) {
+        is_listed(found.dead_ends, number)
+      }
     }
 }
 
 spec fn lists_the_unseen(survey: Survey, unseen: Unseen) -> Bool {
   story = survey.search.story
   (every number, scene in story.scenes {
-    unseen.scenes.has(number) == (scene.is_written and not survey.was_seen(:visit(number)))
+    unseen.scenes.has(number)
+      == (scene.written_on is not none and not survey.was_seen(:visit(number)))
   })
     and (every choice in 0..story.choices.size {
       unseen.choices.has(choice) == not survey.was_seen(:offer(choice))
@@ -144,7 +147,8 @@ fn endings_found(survey: Survey) -> List<Reached> {
 // A scene that isn't written stops the reader too, but it's reported as missing.
 fn dead_ends_found(survey: Survey) -> List<Reached> {
   claim every number, scene in survey.search.story.scenes {
-    is_listed(result, number) or not (scene.is_written and survey.was_seen(:stuck(number)))
+    is_listed(result, number)
+      or not (scene.written_on is not none and survey.was_seen(:stuck(number)))
   }
 
   claim every each in result { survey.is_shown_soonest_by(each.route, :stuck(each.number)) }
@@ -153,7 +157,7 @@ fn dead_ends_found(survey: Survey) -> List<Reached> {
 
   var found = List<Reached>()
   for number, scene in survey.search.story.scenes {
-    if scene.is_written and survey.route_to(:stuck(number)) is some(route) {
+    if scene.is_written() and survey.route_to(:stuck(number)) is some(route) {
       found.push(Reached { number, route })
     }
   }
@@ -190,7 +194,7 @@ fn unseen_in(survey: Survey) -> Unseen {
   Unseen {
     verdict: survey.verdict(),
     scenes: numbers_where(story.scenes.size, scene => {
-      story.scenes[scene].is_written and not survey.saw(:visit(scene))
+      story.scenes[scene].is_written() and not survey.saw(:visit(scene))
     }),
     choices: numbers_where(story.choices.size, choice => not survey.saw(:offer(choice))),
     endings: numbers_where(story.endings.size, ending => not survey.saw(:end(ending))),

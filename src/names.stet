@@ -23,11 +23,11 @@ pub fn written_scene(story: Story, name: Str) -> Size? {
   }
 
   claim if result is none {
-    every scene in story.scenes { not scene.is_written or scene.name != unicode.nfkc(name) }
+    every scene in story.scenes { scene.written_on is none or scene.name != unicode.nfkc(name) }
   }
 
   wanted = unicode.nfkc(name)
-  story.scenes.find_where(scene => scene.is_written and scene.name == wanted)
+  story.scenes.find_where(scene => scene.is_written() and scene.name == wanted)
 }
 
 pub fn suspect_flags(story: Story) -> List<SuspectFlag> {
@@ -91,19 +91,17 @@ spec fn is_fair(flags: [Flag], suspect: SuspectFlag) -> Bool {
 
 pub fn missing_scenes(story: Story) -> List<MissingScene> {
   claim result.map(missing => Int(missing.scene))
-    == range_list(0, story.scenes.size).filter(number => not story.scenes[number].is_written)
+    == range_list(0, story.scenes.size).filter(number => story.scenes[number].written_on is none)
   claim every missing in result {
-    if missing.resembles is some(other) {
-      other < story.scenes.size and story.scenes[other].is_written
-    }
+    if missing.resembles is some(other) { is_written(story, other) }
   }
 
   spellings = story.scenes.map(scene => Spelling.of(scene.name))
   var missing = List<MissingScene>()
   for number, scene in story.scenes {
-    if scene.is_written { continue }
+    if scene.is_written() { continue }
     resembles =
-      closest(spellings, number, max_typos_in_a_hint, other => story.scenes[other].is_written)
+      closest(spellings, number, max_typos_in_a_hint, other => story.scenes[other].is_written())
     missing.push(MissingScene { scene: number, resembles })
   }
 

@@ -68,7 +68,8 @@ pub proof fn the_impossible_is_listed(story: Story, limit: Limit, to: Size?) {
 
 pub spec fn lists_the_impossible(story: Story, start: Position, unseen: Unseen) -> Bool {
   (every number, scene in story.scenes {
-    unseen.scenes.has(number) == (scene.is_written and is_impossible(story, start, :visit(number)))
+    unseen.scenes.has(number)
+      == (scene.written_on is not none and is_impossible(story, start, :visit(number)))
   })
     and (every choice in 0..story.choices.size {
       unseen.choices.has(choice) == is_impossible(story, start, :offer(choice))

@@ -71,7 +71,7 @@ class StoryReader:
         # The written scenes are numbered first, so that reports list them in the story's order.
         for node in module.body:
             if isinstance(node, ast.FunctionDef):
-                self.scene_number(node.name, node)
+                self.scene_number(node.name)
         has_start = "start" in self.scene_numbers
 
         self.read_each(module.body, self.top_level)
@@ -117,13 +117,13 @@ class StoryReader:
         number = self.current_scene = self.scene_numbers[node.name]
         extras = sorted({part.lineno for part in heading_extras(node)})
         self.mistakes += [Mistake(line, "a scene can't have parameters, decorators or annotations") for line in extras]
-        if self.scenes[number].is_written:
-            message = f"the scene {node.name} is already written on line {self.scenes[number].line}"
+        if self.scenes[number].written_on is not None:
+            message = f"the scene {node.name} is already written on line {self.scenes[number].written_on}"
             self.mistakes.append(Mistake(node.lineno, message))
             self.read_each(node.body, self.step)
         else:
             steps = self.read_each(node.body, self.step)
-            self.scenes[number] = self.scenes[number]._replace(is_written=True, steps=steps)
+            self.scenes[number] = self.scenes[number]._replace(written_on=node.lineno, steps=steps)
 
     def step(self, node):
         """Returns None for a statement that has no effect on where the reader can go."""
@@ -192,14 +192,14 @@ class StoryReader:
                 return Condition.any_of([self.condition(part, depth + 1) for part in parts])
         raise Misread(node, "a condition can only have flags, True, False, and, or and not")
 
-    def scene_number(self, name, node):
+    def scene_number(self, name):
         if name not in self.scene_numbers:
             self.scene_numbers[name] = len(self.scenes)
-            self.scenes.append(Scene(name, node.lineno, False, [], []))
+            self.scenes.append(Scene(name, None, [], []))
         return self.scene_numbers[name]
 
     def scene_named(self, name, node):
-        number = self.scene_number(name, node)
+        number = self.scene_number(name)
         self.scenes[number].named_on.append(node.lineno)
         return number
 

@@ -37,9 +37,9 @@ test "choices, flag changes and jumps are extracted" {
   steps: List<story.Step> = [:change(1, :negated(:flag(0)), 0), :branch(arms)]
   expect story.start == 1
   expect story.scenes == [
-    Scene { name: "cave", line: 3, is_written: true, steps: [:end(0)], named_on: [10] },
-    Scene { name: "start", line: 4, is_written: true, steps, named_on: [] },
-    Scene { name: "pit", line: 14, is_written: false, steps: [], named_on: [14] },
+    Scene { name: "cave", written_on: 3, steps: [:end(0)], named_on: [10] },
+    Scene { name: "start", written_on: 4, steps, named_on: [] },
+    Scene { name: "pit", written_on: none, steps: [], named_on: [14] },
   ]
   expect story.flags == [
     Flag { name: "lit", initial: true, set_on: [10], tested_on: [8, 9] },

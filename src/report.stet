@@ -85,7 +85,8 @@ fn unseen_sections(story: Story, unseen: Unseen) -> Text {
 
 fn scene_entry(story: Story, number: Size) -> Text {
   scene = story.scenes[number]
-  "{scene.name} (line {scene.line})"
+  line = scene.written_on else panic("a missing scene is only ever listed as missing")
+  "{scene.name} (line {line})"
 }
 
 fn crowd_entry(story: Story, crowd: Crowd) -> Text {

@@ -57,7 +57,7 @@ pub spec fn after_arms(arms: [Arm], at: Int, now: Reading) -> Reading {
 }
 
 pub spec fn is_written(story: Story, scene: Int) -> Bool {
-  0 <= scene < story.scenes.size and story.scenes[scene].is_written
+  0 <= scene < story.scenes.size and story.scenes[scene].written_on is not none
 }
 
 // How the scene turns out for a reader who arrives at this position.

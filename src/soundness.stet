@@ -21,7 +21,7 @@ spec fn can_happen(story: Story, start: Position, event: Event) -> Bool {
 // Whether nothing is wrong with a story, apart from how its flags are spelled.
 pub spec fn is_sound(story: Story, start: Position) -> Bool {
   (every number, scene in story.scenes {
-    scene.is_written and can_happen(story, start, :visit(number))
+    scene.written_on is not none and can_happen(story, start, :visit(number))
   })
     and (every scene: Size { is_impossible(story, start, :stuck(scene)) })
     and (every choice in 0..story.choices.size { can_happen(story, start, :offer(choice)) })

@@ -10,9 +10,11 @@ pub data Story {
   start: Size,
 }
 
-// A scene that's named but has no function isn't written. It has no steps, and its line is the
-// first one that names it. `named_on` has the line of each choice or jump that leads to a scene.
-pub data Scene { name: Text, line: Size, is_written: Bool, steps: List<Step>, named_on: List<Size> }
+// `written_on` is the line of the scene's function. A missing scene has none, and no steps either.
+// `named_on` has the line of each choice or jump that leads to the scene.
+pub data Scene { name: Text, written_on: Size?, steps: List<Step>, named_on: List<Size> }
+
+pub fn Scene.is_written(self) -> Bool { @written_on is not none }
 
 // `initial` is the value that the top of the story gives the flag, if any. The lines are those
 // inside scenes.
