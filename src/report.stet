@@ -8,32 +8,18 @@ import ./story { FlagChange, Story }
 import ./survey { Verdict }
 
 pub fn render(story: Story, found: Findings) -> Text {
-  crowds: List<Text> = if found.crowd is some(crowd) { [crowd_entry(story, crowd)] } else { [] }
-  endings = found.endings.map(reached => ending_with_route(story, reached))
-  dead_ends = found.dead_ends.map(reached => scene_with_route(story, reached, "no way on"))
-  var loops = found.endless_loops.map(reached => {
-    scene_with_route(story, reached, "goes round forever from here")
-  })
-
-  if not found.is_finished and not loops.is_empty() {
-    loops.push("The limit was reached, so a reader may be trapped earlier than shown.")
-  }
-
-  asked: List<Text> = if found.asked is some(each) { [asked_entry(story, each)] } else { [] }
   sections: List<Text> = [
     "{extent(found)}\n",
-    section("Most combinations", crowds),
-    section("Endings found", endings),
-    section("Dead ends", dead_ends),
-    section("Endless loops", loops),
+    crowd_section(story, found.crowd),
+    endings_section(story, found.endings),
+    dead_ends_section(story, found.dead_ends),
+    loops_section(story, found.endless_loops),
+    loop_warning(found),
     unseen_sections(story, found.unseen),
-    section("Missing scenes", found.missing_scenes.map(missing => missing_entry(story, missing))),
-    section(
-      "Flag changes that can never be made",
-      found.never_made.map(number => flag_change_entry(story, number)),
-    ),
-    section("Flags that look misspelled", found.suspect_flags.map(flag => flag_entry(story, flag))),
-    section("Route asked for", asked),
+    missing_section(story, found.missing_scenes),
+    never_made_section(story, found.never_made),
+    misspelled_section(story, found.suspect_flags),
+    asked_section(story, found.asked),
     "\n{summary(found)}\n",
   ]
 
@@ -59,6 +45,29 @@ fn section(heading: Str, entries: [Text]) -> Text {
   "\n{heading}:\n{entries.map(entry => "  {entry}\n").join("")}"
 }
 
+fn crowd_section(story: Story, crowd: Crowd?) -> Text {
+  largest = crowd else return ""
+  section("Most combinations", [crowd_entry(story, largest)])
+}
+
+fn endings_section(story: Story, endings: [Reached]) -> Text {
+  section("Endings found", endings.map(reached => ending_with_route(story, reached)))
+}
+
+fn dead_ends_section(story: Story, dead_ends: [Reached]) -> Text {
+  section("Dead ends", dead_ends.map(reached => scene_with_route(story, reached, "no way on")))
+}
+
+fn loops_section(story: Story, loops: [Reached]) -> Text {
+  entries = loops.map(reached => scene_with_route(story, reached, "goes round forever from here"))
+  section("Endless loops", entries)
+}
+
+fn loop_warning(found: Findings) -> Text {
+  if found.is_finished or found.endless_loops.is_empty() { return "" }
+  "  The limit was reached, so a reader may be trapped earlier than shown.\n"
+}
+
 data UnseenHeadings { scenes: Text, choices: Text, endings: Text }
 
 fn headings_for(verdict: Verdict) -> UnseenHeadings {
@@ -81,6 +90,24 @@ fn unseen_sections(story: Story, unseen: Unseen) -> Text {
   section(headings.scenes, unseen.scenes.map(number => scene_entry(story, number)))
     + section(headings.choices, unseen.choices.map(number => choice_entry(story, number)))
     + section(headings.endings, unseen.endings.map(number => ending_entry(story, number)))
+}
+
+fn missing_section(story: Story, missing_scenes: [MissingScene]) -> Text {
+  section("Missing scenes", missing_scenes.map(missing => missing_entry(story, missing)))
+}
+
+fn never_made_section(story: Story, never_made: [Size]) -> Text {
+  entries = never_made.map(number => flag_change_entry(story, number))
+  section("Flag changes that can never be made", entries)
+}
+
+fn misspelled_section(story: Story, suspects: [SuspectFlag]) -> Text {
+  section("Flags that look misspelled", suspects.map(suspect => flag_entry(story, suspect)))
+}
+
+fn asked_section(story: Story, asked: Asked?) -> Text {
+  answered = asked else return ""
+  section("Route asked for", [asked_entry(story, answered)])
 }
 
 fn scene_entry(story: Story, number: Size) -> Text {
