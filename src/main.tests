@@ -16,10 +16,20 @@ pub fn expect_run(source: Str, arguments: Str, expected: CommandResult) {
   expect run_on(source, arguments) == expected
 }
 
+const readme: [u8] = embed "../README.md"
+const cottage: [u8] = embed "../examples/cottage.py"
+
+test "README.md shows its first story, and the whole of that story's report" with scenarios {
+  result = run_on(cottage.utf8_lossy(), "story.py")
+  expect result.exit_code == 1
+  expect readme.contains("```python\n{cottage.utf8_lossy()}```")
+  expect readme.contains("```text\n{result.stdout}```")
+}
+
 const lighthouse: [u8] = embed "../examples/lighthouse.py"
 const lighthouse_report: [u8] = embed "../examples/lighthouse.txt"
 
-test "the example's faults are reported" with scenarios {
+test "the lighthouse's faults are reported" with scenarios {
   expected = CommandResult { exit_code: 1, stdout: lighthouse_report.utf8_lossy() }
   expect_run(lighthouse.utf8_lossy(), "story.py", expected)
 }
