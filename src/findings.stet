@@ -1,6 +1,6 @@
 // Everything that the proofreader has to say about a story, before it's put into words.
-import ./flag_changes
 import ./crowding { Crowd, largest_crowd }
+import ./flag_changes
 import ./loops { is_entrance, shuts_in_soonest }
 import ./names { MissingScene, SuspectFlag }
 import ./play { Move, Position, opening }

@@ -4,8 +4,8 @@
 import cli
 import io
 import system
-import ./flag_change_rules { has_flag_change_never_made }
 import ./findings { Findings }
+import ./flag_change_rules { has_flag_change_never_made }
 import ./names
 import ./play { opening }
 import ./promises { the_limit_is_kept }

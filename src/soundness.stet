@@ -113,6 +113,7 @@ proof fn the_impossible_is_a_fault(story: Story, start: Position, unseen: Unseen
     not is_sound(story, start)
   }
 
+  // Whichever list isn't empty, its first entry is a fault. The three cases go alike.
   if unseen.scenes.first() is some(scene) {
     prove is_unreachable(story, start, scene)
     one_fault_is_enough(story, start, scene)
